@@ -12,6 +12,10 @@ pub fn Cell.minus(self, other: Cell) -> Cell {
   Cell { x: @x - other.x, y: @y - other.y, z: @z - other.z }
 }
 
+pub fn Cell.times(self, factor: Int) -> Cell {
+  Cell { x: @x * factor, y: @y * factor, z: @z * factor }
+}
+
 pub fn Cell.dot(self, other: Cell) -> Int { @x * other.x + @y * other.y + @z * other.z }
 
 pub fn Cell.cross(self, other: Cell) -> Cell {
