@@ -7,8 +7,11 @@ pub data Shape { cubes: List<Cell> } where cubes.size > 0
 pub spec data Slide { x: Int, y: Int, z: Int }
 
 pub spec fn lands_on(from: Cell, to: Cell, rotation: Rotation, slide: Slide) -> Bool {
-  turned = rotation.apply(from)
-  to.x == turned.x + slide.x and to.y == turned.y + slide.y and to.z == turned.z + slide.z
+  u = rotation.x_to
+  v = rotation.y_to
+  to.x == from.x * u.x + from.y * v.x + from.z * (u.y * v.z - u.z * v.y) + slide.x
+    and to.y == from.x * u.y + from.y * v.y + from.z * (u.z * v.x - u.x * v.z) + slide.y
+    and to.z == from.x * u.z + from.y * v.z + from.z * (u.x * v.y - u.y * v.x) + slide.z
 }
 
 // Whether `a`, turned and then slid, fills just the cells that `b` does.
@@ -22,9 +25,20 @@ pub spec fn fits(a: Shape, b: Shape, rotation: Rotation, slide: Slide) -> Bool {
 }
 
 pub spec fn is_same_shape(a: Shape, b: Shape) -> Bool {
+  opaque
   any rotation: Rotation {
     any slide: Slide { fits(a, b, rotation, slide) }
   }
+}
+
+pub proof fn is_same_as_itself(shape: Shape) {
+  claim is_same_shape(shape, shape)
+
+  prove every cube in shape.cubes {
+    lands_on(cube, cube, grid.no_rotation, Slide { x: 0, y: 0, z: 0 })
+  }
+
+  prove fits(shape, shape, grid.no_rotation, Slide { x: 0, y: 0, z: 0 })
 }
 
 fn Shape.fits_when_moved(self, other: Shape, rotation: Rotation, offset: Cell) -> Bool {

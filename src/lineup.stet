@@ -1,0 +1,86 @@
+// Picks the four shapes that a reference is compared with: one true copy and three decoys.
+import random { Rng }
+import ./chain
+import ./shape { Shape, is_same_shape }
+
+pub table Kind | description: Str {
+  same         | "the same shape"
+  mirrored     | "mirror image"
+  moved        | "one arm moved"
+}
+
+pub data Choice { kind: Kind, shape: Shape }
+
+pub type Lineup {
+  pub readonly reference: Shape,
+  pub readonly choices: List<Choice>,
+  pub readonly answer: Size,
+}
+  claim @choices.size == 4 and @answer < 4
+  // Exactly one choice matches the reference, and it's the answer.
+  claim every i, choice in @choices { is_same_shape(@reference, choice.shape) == (i == @answer) }
+  // The key says truly what each choice is.
+  claim every choice in @choices { is_what_it_says(choice, @reference) }
+  // A shape that equals its own mirror image never gets a mirrored decoy.
+  claim if is_same_shape(@reference, @reference.mirrored()) {
+    every choice in @choices { choice.kind != :mirrored }
+  }
+
+spec fn is_what_it_says(choice: Choice, reference: Shape) -> Bool {
+  match choice.kind {
+    :same => choice.shape == reference
+    :mirrored => choice.shape == reference.mirrored()
+    :moved => not is_same_shape(reference.mirrored(), choice.shape)
+  }
+}
+
+spec fn is_decoy(choice: Choice, reference: Shape) -> Bool {
+  is_what_it_says(choice, reference) and not is_same_shape(reference, choice.shape)
+}
+
+// Returns none if moving the reference's arms doesn't make enough different decoys.
+pub fn pick(reference: Shape, edit rng: Rng) -> Lineup? {
+  claim if result is some(lineup) { lineup.reference == reference }
+
+  var choices = pick_decoys(reference, edit rng)
+  if choices.size != 3 { return none }
+  answer = rng.below(4)
+  choices.insert(answer, Choice { kind: :same, shape: reference })
+  proof shape.is_same_as_itself(reference)
+  Lineup { reference, choices, answer }
+}
+
+// Picks up to three decoys, in a random order.
+fn pick_decoys(reference: Shape, edit rng: Rng) -> List<Choice> {
+  claim every decoy in result { is_decoy(decoy, reference) }
+
+  mirror_count = if reference.equals_its_mirror_image() { 0 } else { rng.between(1, 2) }
+  mirrored = List.filled(mirror_count, Choice { kind: :mirrored, shape: reference.mirrored() })
+  moved = moved_decoys(reference, edit rng).map(decoy => Choice { kind: :moved, shape: decoy })
+  prove every decoy in mirrored { is_decoy(decoy, reference) }
+  prove every decoy in moved { is_decoy(decoy, reference) }
+  var decoys = mirrored + moved
+  decoys.truncate(3)
+  prove every decoy in decoys { is_decoy(decoy, reference) }
+  rng.shuffle(edit decoys)
+  decoys
+}
+
+// Moving an arm can give back the reference, its mirror image or an earlier decoy, seen from
+// another side. Those are left out.
+fn moved_decoys(reference: Shape, edit rng: Rng) -> List<Shape> {
+  claim every decoy in result {
+    not is_same_shape(reference, decoy) and not is_same_shape(reference.mirrored(), decoy)
+  }
+
+  var candidates = chain.with_one_arm_moved(reference)
+  rng.shuffle(edit candidates)
+  mirror_image = reference.mirrored()
+  var decoys = List<Shape>()
+  for candidate in candidates {
+    if reference.matches(candidate) or mirror_image.matches(candidate) { continue }
+    if not decoys.any(decoy => decoy.matches(candidate)) { decoys.push(candidate) }
+  }
+
+  decoys
+}
