@@ -1,0 +1,140 @@
+// Makes a question: a lineup of shapes, a view of each, and the turn that leads to the answer.
+import random { Rng }
+import ./chain
+import ./grade { Degrees, Grade }
+import ./grid
+import ./lineup { Lineup }
+import ./shape { Shape }
+import ./space { Pose, Turn, Vector }
+import ./view { View }
+
+// The key shows the turn in this many equal steps.
+pub const step_count = 4
+
+// A few shapes are hard to see clearly after a given turn. After this many tries, another is grown.
+const tries_for_each_view = 200
+
+// Choices are at least this many degrees apart, so that two mirror images don't look alike.
+const least_spread = 30.0
+
+pub type Question {
+  pub readonly lineup: Lineup,
+  pub readonly reference: View,
+  pub readonly choices: List<View>,
+  pub readonly degrees: Degrees,
+  pub readonly axis: Vector,
+  // The reference on its way to the answer, without either end.
+  between: List<View>,
+}
+  // The pictures are of the lineup's shapes, in its order.
+  claim @reference.shape == @lineup.reference
+  claim @choices.size == 4
+  claim every i in 0..4 { @choices[i].shape == @lineup.choices[i].shape }
+
+// A view of a shape after a turn from the reference's pose, and the axis of that turn.
+data Turned { axis: Vector, view: View }
+
+pub fn Question.grade(self) -> Grade { grade.of_turn(@degrees) }
+
+// The pictures in the key, from the reference to the answer.
+pub fn Question.stages(self) -> List<View> {
+  claim result.size >= 2
+  claim identical(result[0], @reference)
+  claim identical(result[result.size - 1], @choices[@lineup.answer])
+
+  var stages: List<View> = [@reference]
+  stages.extend(@between)
+  stages.push(@choices[@lineup.answer])
+  stages
+}
+
+pub fn make(wanted: Grade, edit rng: Rng) -> Question {
+  claim result.grade() == wanted
+
+  sizes = wanted.turn_sizes()
+  degrees = sizes[rng.below(sizes.size)]
+  loop {
+    shapes = lineup.pick(chain.grow(edit rng), edit rng) else continue
+    if arrange(shapes, degrees, edit rng) is some(question) { return question }
+  }
+}
+
+// Every choice is turned just as far and has to pass the same tests, so that its angle doesn't
+// give the answer away.
+fn arrange(shapes: Lineup, degrees: Degrees, edit rng: Rng) -> Question? {
+  claim if result is some(question) { question.degrees == degrees }
+
+  reference = try upright_view(shapes.reference, edit rng)
+  var turned = List<Turned>()
+  for choice in shapes.choices {
+    turned.push(try turned_view(choice.shape, reference.pose, degrees, turned, edit rng))
+  }
+
+  axis = turned[shapes.answer].axis
+  between = try views_on_the_way(shapes.reference, reference.pose, axis, degrees)
+  choices = turned.map(choice => choice.view)
+  Question { lineup: shapes, reference, choices, degrees, axis, between }
+}
+
+fn upright_view(shape: Shape, edit rng: Rng) -> View? {
+  claim if result is some(seen) { seen.shape == shape }
+
+  for _ in 0..tries_for_each_view {
+    pose = space.upright(360.0 * rng.float(), 15.0 + 20.0 * rng.float())
+    if view.of(shape, pose) is some(seen) and seen.is_clear() { return seen }
+  }
+
+  none
+}
+
+fn turned_view(
+  shape: Shape,
+  start: Pose,
+  degrees: Degrees,
+  others: [Turned],
+  edit rng: Rng,
+) -> Turned? {
+  claim if result is some(turned) { turned.view.shape == shape }
+
+  for _ in 0..tries_for_each_view {
+    axis = random_axis(edit rng)
+    end = start.turned(Turn { axis, degrees: F64(degrees) })
+    if others.any(other => other.view.pose.degrees_to(end) < least_spread) { continue }
+    seen = view.of(shape, end) else continue
+    if seen.is_clear()
+        and not has_shortcut(shape, start, end)
+        and views_on_the_way(shape, start, axis, degrees) is not none {
+      return Turned { axis, view: seen }
+    }
+  }
+
+  none
+}
+
+// Every direction is as likely as any other.
+fn random_axis(edit rng: Rng) -> Vector {
+  z = 2.0 * rng.float() - 1.0
+  longitude = (360.0 * rng.float()).to_radians()
+  radius = (1.0 - z * z).sqrt()
+  Vector { x: radius * longitude.cos(), y: radius * longitude.sin(), z }
+}
+
+// A symmetric shape looks the same in several poses. If one of those is nearer to the start, the
+// question would be easier than its grade says.
+fn has_shortcut(shape: Shape, start: Pose, end: Pose) -> Bool {
+  shape.symmetries().any(
+    symmetry => symmetry != grid.no_rotation
+      and start.degrees_to(end.after(symmetry)) < start.degrees_to(end)
+  )
+}
+
+// Returns none if any of them hides a cube.
+fn views_on_the_way(shape: Shape, start: Pose, axis: Vector, degrees: Degrees) -> List<View>? {
+  var views = List<View>()
+  for step in 1..step_count {
+    turn = Turn { axis, degrees: F64(degrees * step) / F64(step_count) }
+    views.push(try view.of(shape, start.turned(turn)))
+  }
+
+  views
+}

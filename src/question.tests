@@ -1,0 +1,50 @@
+import ./samples { walk }
+
+fn make_from(seed: u64, wanted: Grade) -> Question {
+  var rng = random.new(seed)
+  make(wanted, edit rng)
+}
+
+test "every picture on the sheet is clear, and each choice is turned as far" (
+  seed: u64,
+  wanted: Grade,
+) {
+  question = make_from(seed, wanted)
+  expect question.reference.is_clear()
+  for i, choice in question.choices {
+    expect choice.is_clear()
+    expect (question.reference.pose.degrees_to(choice.pose) - F64(question.degrees)).abs() < 1e-3
+    expect question.choices[..i].all(other => other.pose.degrees_to(choice.pose) >= 30.0)
+  }
+}
+
+test "the stages turn the reference in equal steps about the key's axis" (
+  seed: u64,
+  wanted: Grade,
+) {
+  question = make_from(seed, wanted)
+  stages = question.stages()
+  expect stages.size == 5 and stages.all(stage => stage.shape == question.reference.shape)
+  step = Turn { axis: question.axis, degrees: F64(question.degrees) / 4.0 }
+  for i in 1..5 {
+    expect stages[i - 1].pose.turned(step).degrees_to(stages[i].pose) < 1e-3
+  }
+}
+
+test "half a turn that a symmetry undoes is a shortcut" {
+  start = space.face_on
+  end = start.turned(Turn { axis: start.z, degrees: 180.0 })
+  expect has_shortcut(walk("RRUUURR"), start, end)
+  expect not has_shortcut(walk("RRUUUR"), start, end)
+}
+
+test "no smaller turn takes a symmetric shape to its answer" {
+  var rng = random.new(each(0..10))
+  shape = walk("RRUUFFRR")
+  expect shape.symmetries().size == 2
+  start = space.upright(30.0, 20.0)
+  turned = turned_view(shape, start, 140, [], edit rng) else panic("there's such a view")
+  for symmetry in shape.symmetries() {
+    expect start.degrees_to(turned.view.pose.after(symmetry)) > 139.999
+  }
+}

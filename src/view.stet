@@ -1,0 +1,103 @@
+// What a viewer sees of a shape in a pose. The projection is parallel, and a cube's edge is 1 long.
+import ./grid { Cell, Direction }
+import ./polygon { Point, Polygon }
+import ./shape { Shape }
+import ./space { Pose, Vector }
+
+// How much of each cube has to show, in faces. A sliver would be as bad as nothing.
+const least_area = 0.1
+const least_clear_area = 0.35  // The sheet asks for more than the key's stages do.
+
+// `cube` is a position in the shape's list of cubes.
+pub data Face { cube: Size, normal: Vector, outline: Polygon, visible_area: F64 }
+
+// Pictures are only drawn from a View, so none of them hides a cube.
+pub type View {
+  pub readonly shape: Shape,
+  pub readonly pose: Pose,
+  // Painted in this order, each face covers what's behind it. Wholly hidden faces are left out.
+  pub readonly faces: List<Face>,
+}
+  claim every cube in 0..@shape.cubes.size { area_of_cube(@faces, cube) >= least_area }
+
+fn area_of_cube(faces: [Face], cube: Int) -> F64 {
+  var area = 0.0
+  for face in faces {
+    if face.cube == cube { area += face.visible_area }
+  }
+
+  area
+}
+
+// Returns none if this pose hides a cube.
+pub fn of(shape: Shape, pose: Pose) -> View? {
+  claim if result is some(view) { view.shape == shape and identical(view.pose, pose) }
+
+  faces = visible_faces(shape, pose)
+  for cube in 0..shape.cubes.size {
+    if not (area_of_cube(faces, cube) >= least_area) { return none }
+  }
+
+  View { shape, pose, faces }
+}
+
+fn visible_faces(shape: Shape, pose: Pose) -> List<Face> {
+  // Equal cubes on one grid can only be hidden by those whose centers are nearer, so each cube is
+  // compared with the ones that came before it.
+  var nearest_first = List.filled_by(shape.cubes.size, cube => cube)
+  nearest_first.sort_by(cube => -pose.place(shape.cubes[cube]).z)
+  var faces = List<Face>(), covers = List<Polygon>()
+  for cube in nearest_first {
+    cell = shape.cubes[cube]
+    for direction in Direction.all {
+      normal = pose.place(direction.step())
+      if normal.z <= 0.0 or shape.cubes.has(cell.plus(direction.step())) { continue }
+      outline = outline_of(cell, direction, pose)
+      visible_area = outline.uncovered_area(covers)
+      if visible_area > 1e-9 {
+        faces.push(Face { cube, normal, outline, visible_area })
+        covers.push(outline)
+      }
+    }
+  }
+
+  faces.reversed()
+}
+
+fn outline_of(cell: Cell, facing: Direction, pose: Pose) -> Polygon {
+  normal = pose.place(facing.step())
+  across = pose.place(facing.bends()[0].step())
+  upward = normal.cross(across)
+  center = pose.place(cell).plus(normal.times(0.5))
+  corners = [(-0.5, -0.5), (0.5, -0.5), (0.5, 0.5), (-0.5, 0.5)].map(((a, b)) => {
+    corner = center.plus(across.times(a)).plus(upward.times(b))
+    Point { x: corner.x, y: corner.y }
+  })
+
+  Polygon { corners }
+}
+
+// Whether someone could work the shape out from this picture alone, as they must on the sheet.
+pub fn View.is_clear(self) -> Bool {
+  shows_three_sides = [@pose.x, @pose.y, @pose.z].all(axis => axis.z.abs() >= 0.25)
+  shows_enough = every cube in 0..@shape.cubes.size {
+    area_of_cube(@faces, cube) >= least_clear_area
+  }
+
+  shows_three_sides and shows_enough and not @has_false_joint()
+}
+
+// Whether two cubes at different depths line up so as to look joined, as in a Penrose triangle.
+fn View.has_false_joint(self) -> Bool {
+  for cube in @shape.cubes {
+    for direction in Direction.all {
+      neighbor = cube.plus(direction.step())
+      for other in @shape.cubes {
+        gap = @pose.place(other.minus(neighbor))
+        if other != neighbor and gap.x.hypot(gap.y) < 0.2 { return true }
+      }
+    }
+  }
+
+  false
+}
