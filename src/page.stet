@@ -1,0 +1,55 @@
+// The frame around the sheet and the key: a title, a row for each question and a footer. A unit is
+// a quarter of a millimeter, and five rows fill an A4 page.
+import io
+import markup
+import ./question { Question }
+import ./quiz { Quiz }
+import ./svg { Font }
+
+pub const left = 40.0
+pub const right = 800.0
+
+const width = 840
+const header_height = 108
+const row_height = 204
+const footer_height = 60
+
+pub data Labels { title: Text, instructions: Text, footer: Text }
+
+// Writes one row at a time, so that a long quiz takes no more memory than a short one. `draw_row`
+// draws as if its row were at the top of the page.
+pub fn write(
+  quiz: Quiz,
+  labels: Labels,
+  draw_row: fn(Question) -> Html,
+  add: fn([u8]) fails io.Error,
+) {
+  bottom = header_height + row_height * Int(quiz.count)
+  height = bottom + footer_height
+  add("""
+    <svg xmlns="http://www.w3.org/2000/svg" viewBox="0 0 {width} {height}"
+      width="{width / 4}mm" height="{height / 4}mm" font-family="Helvetica, Arial, sans-serif"
+      stroke-linejoin="round" stroke-linecap="round">
+
+    """)
+  add(header(labels, height).xml())
+  for number in 1..=Int(quiz.count) { add(row(number, draw_row(quiz.question(number))).xml()) }
+
+  add(
+    svg.text(left, F64(bottom) + 20.0, Font { size: 11, color: svg.faint_ink }, labels.footer).xml()
+  )
+  add("</svg>\n")
+}
+
+fn header(labels: Labels, height: Int) -> Html {
+  title = svg.text(left, 64.0, Font { size: 26, weight: 700 }, labels.title)
+  instructions = svg.text(left, 90.0, Font { size: 13, color: svg.faint_ink }, labels.instructions)
+  "<rect width=\"{width}\" height=\"{height}\" fill=\"white\"/>\n{title}{instructions}"
+}
+
+fn row(number: Int, contents: Html) -> Html {
+  top = header_height + row_height * (number - 1)
+  rule = svg.line([svg.point(left, 0.0), svg.point(right, 0.0)], svg.rule_color, 1.0)
+  label = svg.text(left, 23.0, Font { size: 15, weight: 700 }, "{number}")
+  "<g class=\"question\" transform=\"translate(0 {top})\">\n{rule}{label}{contents}</g>\n"
+}

@@ -1,0 +1,38 @@
+// A set of questions. Its three settings decide every one of them, so a key can be made later.
+import random
+import ./grade { Grade }
+import ./question { Question }
+
+pub type Count = u32 where it >= 1, "has to be at least 1"
+
+// With no grade, the questions rise from easy to hard.
+pub data Quiz { seed: u64, count: Count, grade: Grade? }
+
+// The names of a question's choices.
+pub const letters: List<Text> = ["A", "B", "C", "D"]
+
+// Questions are numbered from 1.
+pub fn Quiz.question(self, number: Int) -> Question {
+  var rng = random.stream(@seed, number)
+  question.make(@grade else rising_grade(number, @count), edit rng)
+}
+
+// Splits the quiz into thirds, and goes by the one that the middle of the question is in.
+fn rising_grade(number: Int, count: Int) -> Grade {
+  require 1 <= number <= count
+
+  Grade.all[3 * (2 * number - 1) / (2 * count)]
+}
+
+// The options that make this quiz again.
+pub fn Quiz.options(self) -> Text {
+  var options = "--seed {@seed} --questions {@count}"
+  if @grade is some(grade) { options.add(" --grade {grade.name}") }
+  options
+}
+
+expect [1, 2, 3, 4, 5].map(number => rising_grade(number, 5))
+  == [:easy, :easy, :medium, :hard, :hard]
+
+expect [1, 2, 3].map(number => rising_grade(number, 3)) == [:easy, :medium, :hard]
+expect rising_grade(1, 1) == :medium

@@ -1,0 +1,49 @@
+// The sheet of questions. Nothing in it depends on which choice is right.
+import io
+import markup
+import ./figure
+import ./page
+import ./question { Question }
+import ./quiz { Quiz }
+import ./svg { Box, Font }
+
+pub fn write(quiz: Quiz, add: fn([u8]) fails io.Error) {
+  labels = page.Labels {
+    title: "Turned or Mirrored",
+    instructions: "Which one is the first shape, turned? The others are mirror images, or have one arm moved.",
+    footer: "For the key, run: turned key {quiz.options()}",
+  }
+
+  page.write(quiz, labels, draw_row, add)
+}
+
+const column_width = 152.0
+
+// The reference is in column 0, and the choices follow it.
+fn column(index: Int) -> Box {
+  Box { left: page.left + column_width * F64(index) + 8.0, top: 32.0, width: 136.0, height: 136.0 }
+}
+
+fn draw_row(question: Question) -> Html {
+  scale = figure.shared_scale(question.choices + [question.reference], column(0))
+  grade_font = Font { size: 12, color: svg.faint_ink, anchor: :end }
+  divider = page.left + column_width
+  var parts: List<Html> = [
+    svg.text(page.right, 22.0, grade_font, question.grade().title),
+    figure.draw(question.reference, column(0), scale, _ => figure.amber),
+    svg.line([svg.point(divider, 32.0), svg.point(divider, 190.0)], svg.rule_color, 1.0),
+  ]
+  for i, choice in question.choices {
+    box = column(i + 1)
+    parts.push(figure.draw(choice, box, scale, _ => figure.blue))
+    parts.push(bubble(box.center_x(), quiz.letters[i]))
+  }
+
+  Html.join(parts)
+}
+
+// A lettered circle to fill in.
+fn bubble(x: F64, letter: Str) -> Html {
+  label = svg.text(x, 188.0, Font { size: 12, anchor: :middle }, letter)
+  "<circle cx=\"{svg.number(x)}\" cy=\"184\" r=\"10\" fill=\"none\" stroke=\"{svg.faint_ink}\"/>\n{label}"
+}
