@@ -10,6 +10,7 @@ pub data Paint { dark: [u8; 3], light: [u8; 3] }
 
 pub const blue = Paint { dark: [84, 128, 172], light: [232, 242, 251] }
 pub const amber = Paint { dark: [200, 128, 40], light: [255, 241, 205] }
+pub const red = Paint { dark: [168, 48, 38], light: [250, 160, 140] }
 
 const toward_light = Vector { x: -0.35, y: 0.8, z: 0.5 }.unit()
 

@@ -2,6 +2,7 @@
 import cli
 import io
 import ./grade { Grade }
+import ./key
 import ./quiz { Count, Quiz }
 import ./sheet
 
@@ -12,10 +13,11 @@ data Options {
   questions: Count = 5,  // how many; five fill an A4 page
   grade: Grade?,         // one grade for them all, instead of rising from easy to hard
   out: cli.File?,        // where to save it, instead of printing it
-}
+} where command == :sheet or seed is not none, "give the --seed that's at the foot of the sheet"
 
 type Command =
   | sheet  // draw the questions, as SVG
+  | key    // draw each shape turning to meet its answer, as SVG
 
 Options is cli.Cli {
   command as "COMMAND",
@@ -34,6 +36,7 @@ fn main() -> u8 {
   quiz = Quiz { seed, count: options.questions, grade: options.grade }
   io.save_or_print(options.out?.path(), add => match options.command {
     :sheet => sheet.write(quiz, add)
+    :key => key.write(quiz, add)
   }) catch e {
     return io.report(1, "turned: {e}")
   }

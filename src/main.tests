@@ -28,6 +28,21 @@ test "a sheet with a new seed names the options that make it again" with scenari
   })
 }
 
+test "a key shows five stages of each turn" with scenarios {
+  with_tool(() => {
+    drawn = output_of("key --seed 7")
+    expect drawn.count(`class="figure"`) == 25 and drawn.count(">Answer ") == 5
+    expect drawn.contains("turned sheet --seed 7 --questions 5<")
+  })
+}
+
+test "a key needs the sheet's seed" with scenarios {
+  with_tool(() => {
+    ran = run_command("key")
+    expect ran.exit_code == 2 and ran.stdout == "" and ran.stderr.contains("give the --seed")
+  })
+}
+
 test "--out saves what would have been printed" with scenarios {
   with_tool(() => {
     expect output_of("sheet -s 7 -n 1 -o sheet.svg") == ""

@@ -128,11 +128,15 @@ fn has_shortcut(shape: Shape, start: Pose, end: Pose) -> Bool {
   )
 }
 
+pub fn degrees_after(step: Int, whole_turn: Degrees) -> F64 {
+  F64(whole_turn * step) / F64(step_count)
+}
+
 // Returns none if any of them hides a cube.
 fn views_on_the_way(shape: Shape, start: Pose, axis: Vector, degrees: Degrees) -> List<View>? {
   var views = List<View>()
   for step in 1..step_count {
-    turn = Turn { axis, degrees: F64(degrees * step) / F64(step_count) }
+    turn = Turn { axis, degrees: degrees_after(step, degrees) }
     views.push(try view.of(shape, start.turned(turn)))
   }
 

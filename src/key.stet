@@ -1,0 +1,79 @@
+// The key, which shows each reference turning in stages to meet its answer.
+import io
+import markup
+import ./chain
+import ./dial
+import ./figure
+import ./page
+import ./question { Question, degrees_after, step_count }
+import ./quiz { Quiz }
+import ./svg { Box, Font }
+
+pub fn write(quiz: Quiz, add: fn([u8]) fails io.Error) {
+  labels = page.Labels {
+    title: "Turned or Mirrored: the key",
+    instructions: "Each shape turns about the axis on its left until it meets the answer. Follow the red arm.",
+    footer: "For the questions, run: turned sheet {quiz.options()}",
+  }
+
+  page.write(quiz, labels, draw_row, add)
+}
+
+fn describe_decoys(question: Question) -> Text {
+  var notes = List<Text>()
+  for i, choice in question.lineup.choices {
+    if i != question.lineup.answer { notes.push("{quiz.letters[i]}: {choice.kind.description}") }
+  }
+
+  notes.join(", ")
+}
+
+const dial_width = 80.0
+const column_width = 136.0
+
+fn column(stage: Int) -> Box {
+  left = page.left + dial_width + column_width * F64(stage)
+  Box { left: left + 8.0, top: 38.0, width: 120.0, height: 130.0 }
+}
+
+fn draw_row(question: Question) -> Html {
+  answer = "Answer {quiz.letters[question.lineup.answer]}"
+  note_font = Font { size: 12, color: svg.faint_ink }
+  grade = "{question.grade().title}, {question.degrees}°"
+  left = page.left + dial_width
+  Html.join([
+    svg.text(left, 23.0, Font { size: 15, weight: 700 }, answer),
+    svg.text(left + 90.0, 22.0, note_font, describe_decoys(question)),
+    svg.text(page.right, 22.0, Font { ..note_font, anchor: :end }, grade),
+    dial.draw(question.axis, page.left + 34.0, column(0).center_y()),
+    draw_stages(question),
+  ])
+}
+
+fn draw_stages(question: Question) -> Html {
+  stages = question.stages()
+  scale = figure.shared_scale(stages, column(0))
+  bend = chain.first_bend(question.reference.shape)
+  var parts = List<Html>()
+  for step, stage in stages {
+    box = column(step)
+    body = if step == step_count { figure.blue } else { figure.amber }
+    parts.push(figure.draw(stage, box, scale, cube => if cube < bend { figure.red } else { body }))
+    parts.push(
+      svg.text(box.center_x(), 188.0, Font { size: 12, anchor: :middle }, caption(question, step))
+    )
+  }
+
+  Html.join(parts)
+}
+
+fn caption(question: Question, step: Int) -> Text {
+  degrees = "{svg.number(degrees_after(step, question.degrees))}°"
+  if step == 0 {
+    "Start"
+  } else if step == step_count {
+    "{degrees} is {quiz.letters[question.lineup.answer]}"
+  } else {
+    degrees
+  }
+}
