@@ -19,7 +19,7 @@ pub fn draw(axis: Vector, x: F64, y: F64) -> Html {
   ring = arrow_path(axis)
   for i in 0..piece_count {
     ends = [on_page(ring[i], x, y), on_page(ring[i + 1], x, y)]
-    if ring[i].z + ring[i + 1].z < 0.0 and axis.z.abs() < 0.9 {
+    if ring[i].z + ring[i + 1].z < 0.0 {
       far_arc.push(svg.line(ends, "#e8b0a8", 2.0))
     } else {
       near_arc.push(svg.line(ends, arrow_color, 2.0))

@@ -111,9 +111,10 @@ fn turned_view(
   none
 }
 
-// Every direction is as likely as any other.
+// An axis near the line of sight would only spin the picture, which turning the paper would undo.
+// Every other direction is equally likely.
 fn random_axis(edit rng: Rng) -> Vector {
-  z = 2.0 * rng.float() - 1.0
+  z = 0.7 * (2.0 * rng.float() - 1.0)
   longitude = (360.0 * rng.float()).to_radians()
   radius = (1.0 - z * z).sqrt()
   Vector { x: radius * longitude.cos(), y: radius * longitude.sin(), z }

@@ -48,3 +48,14 @@ test "no smaller turn takes a symmetric shape to its answer" {
     expect start.degrees_to(turned.view.pose.after(symmetry)) > 139.999
   }
 }
+
+test "no choice is just the reference's picture, spun" (seed: u64, wanted: Grade) {
+  question = make_from(seed, wanted)
+  start = question.reference.pose
+  for choice in question.choices {
+    // This is the cosine of the angle between the two lines of sight, as the shape has them.
+    end = choice.pose
+    cosine = start.x.z * end.x.z + start.y.z * end.y.z + start.z.z * end.z.z
+    expect cosine.acos().to_degrees() > 25.0
+  }
+}
