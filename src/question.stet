@@ -99,6 +99,7 @@ fn turned_view(
   for _ in 0..tries_for_each_view {
     axis = random_axis(edit rng)
     end = start.turned(Turn { axis, degrees: F64(degrees) })
+    if not view.shows_three_sides(end) { continue }  // This is much quicker than making the view.
     if others.any(other => other.view.pose.degrees_to(end) < least_spread) { continue }
     seen = view.of(shape, end) else continue
     if seen.is_clear()

@@ -6,7 +6,10 @@ import ./space { Pose, Vector }
 
 // How much of each cube has to show, in faces. A sliver would be as bad as nothing.
 const least_area = 0.1
-const least_clear_area = 0.35  // The sheet asks for more than the key's stages do.
+
+// The sheet asks for more than the key's stages do. Arms that cross each other are hard to follow.
+const least_clear_area = 0.35
+const most_clear_overlap = 1.0
 
 // `cube` is a position in the shape's list of cubes.
 pub data Face { cube: Size, normal: Vector, outline: Polygon, visible_area: F64 }
@@ -50,8 +53,8 @@ fn visible_faces(shape: Shape, pose: Pose) -> List<Face> {
   for cube in nearest_first {
     cell = shape.cubes[cube]
     for direction in Direction.all {
+      if not is_facing(shape, cell, direction, pose) { continue }
       normal = pose.place(direction.step())
-      if normal.z <= 0.0 or shape.cubes.has(cell.plus(direction.step())) { continue }
       outline = outline_of(cell, direction, pose)
       visible_area = outline.uncovered_area(covers)
       if visible_area > 1e-9 {
@@ -62,6 +65,11 @@ fn visible_faces(shape: Shape, pose: Pose) -> List<Face> {
   }
 
   faces.reversed()
+}
+
+// Whether a cube's face is on the outside of the shape, and looks toward the viewer.
+fn is_facing(shape: Shape, cell: Cell, direction: Direction, pose: Pose) -> Bool {
+  pose.place(direction.step()).z > 0.0 and not shape.cubes.has(cell.plus(direction.step()))
 }
 
 fn outline_of(cell: Cell, facing: Direction, pose: Pose) -> Polygon {
@@ -79,12 +87,27 @@ fn outline_of(cell: Cell, facing: Direction, pose: Pose) -> Polygon {
 
 // Whether someone could work the shape out from this picture alone, as they must on the sheet.
 pub fn View.is_clear(self) -> Bool {
-  shows_three_sides = [@pose.x, @pose.y, @pose.z].all(axis => axis.z.abs() >= 0.25)
-  shows_enough = every cube in 0..@shape.cubes.size {
-    area_of_cube(@faces, cube) >= least_clear_area
+  shows_three_sides(@pose)
+    and (every cube in 0..@shape.cubes.size { area_of_cube(@faces, cube) >= least_clear_area })
+    and @overlap() <= most_clear_overlap
+    and not @has_false_joint()
+}
+
+// Whether no side of a cube is seen nearly edge on.
+pub fn shows_three_sides(pose: Pose) -> Bool {
+  [pose.x, pose.y, pose.z].all(axis => axis.z.abs() >= 0.3)
+}
+
+// The area of the outer faces that look toward the viewer, but are behind other cubes.
+fn View.overlap(self) -> F64 {
+  var facing = 0.0
+  for cube in @shape.cubes {
+    for direction in Direction.all {
+      if is_facing(@shape, cube, direction, @pose) { facing += @pose.place(direction.step()).z }
+    }
   }
 
-  shows_three_sides and shows_enough and not @has_false_joint()
+  facing - @faces.sum(face => face.visible_area)
 }
 
 // Whether two cubes at different depths line up so as to look joined, as in a Penrose triangle.

@@ -95,3 +95,11 @@ test "a view isn't clear if it's face on, or if two ends only seem to meet" {
   expect of(walk("RRRUUUFF"), isometric)?.has_false_joint() == true
   expect of(walk("RRRUUUFF"), space.upright(20.0, 15.0))?.has_false_joint() == false
 }
+
+test "the overlap is the area that other cubes cover" {
+  expect (of(walk("RR"), isometric) else panic("every cube shows")).overlap().abs() < 1e-9
+
+  // From above, the top arm hides a strip of the cube that's under the bend.
+  overhang = of(walk("UUF"), space.upright(0.0, 30.0)) else panic("every cube shows")
+  expect (overhang.overlap() - 0.5).abs() < 1e-9
+}
