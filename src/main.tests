@@ -1,5 +1,6 @@
 // These tests run the real main on a simulated machine.
 import server/scenarios { CommandResult, read_file, run_command }
+import ./examinee { between, read_chain }
 
 fn with_tool(scene: fn()) { scenarios.run(main, autostart: false, scene) }
 
@@ -56,4 +57,68 @@ test "a wrong command line exits with 2" with scenarios {
     ran = run_command(arguments)
     expect ran.exit_code == 2 and ran.stdout == ""
   })
+}
+
+// Returns what follows each `marker`.
+fn sections(drawn: Str, marker: Str) -> List<Str> {
+  var parts = drawn.split_text(marker).list()
+  parts.split_off(1)
+}
+
+// Works one question out from its row on the sheet, and compares that with its row in the key.
+fn check_question(asked: Str, answered: Str) {
+  figures = sections(asked, `class="figure"`).map(figure => read_chain(figure))
+  reference = figures[0]
+  choices = figures[1..]
+  expect choices.size == 4 and choices.all(choice => choice.steps.size == reference.steps.size)
+  expect choices.count(choice => reference.turn_to(choice) is not none) == 1
+  for i, choice in choices {
+    letter = ["A", "B", "C", "D"][i]
+    if reference.turn_to(choice) is some(measured) {
+      expect answered.contains(">Answer {letter}<")
+      check_turn(asked, answered, measured)
+      stages = sections(answered, `class="figure"`)
+      expect (read_chain(stages[0]).turn_to(reference) else 180.0) < 5.0
+      expect (read_chain(stages[4]).turn_to(choice) else 180.0) < 5.0
+    } else if reference.in_a_mirror().turn_to(choice) is not none {
+      expect answered.contains("{letter}: mirror image")
+    } else {
+      expect reference.is_same_but_for_an_end_arm(choice)
+      expect answered.contains("{letter}: one arm moved")
+    }
+  }
+}
+
+// The SVG's coordinates are rounded, which near 0 and 180 degrees can add up to a few degrees.
+fn check_turn(asked: Str, answered: Str, measured: F64) {
+  grade = if measured < 70.0 { "Easy" } else if measured < 130.0 { "Medium" } else { "Hard" }
+  expect asked.contains(">{grade}<")
+  stated = between(answered, ">{grade}, ", "°").to_float() else panic("the key gives the turn")
+  expect (stated - measured).abs() < 5.0
+}
+
+fn check_quiz(options: Str, count: Int) {
+  with_tool(() => {
+    drawn_sheet = output_of("sheet -n {count} {options}")
+    drawn_key = output_of("key -n {count} {options}")
+    asked = sections(drawn_sheet, `class="question"`)
+    answered = sections(drawn_key, `class="question"`)
+    expect asked.size == count and answered.size == count
+    for i in 0..count { check_question(asked[i], answered[i]) }
+  })
+}
+
+test "someone who sees only the pictures agrees with the key" (seed: u64) with scenarios {
+  set_time_limit(120s)
+  check_quiz("--seed {seed}", 3)
+}
+
+test "they agree on a long quiz, in which some shapes equal their mirror images" with scenarios {
+  set_time_limit(120s)
+  long = Quiz { seed: 1, count: 30, grade: none }
+  expect any number in 1..=30 {
+    long.question(number).reference.shape.equals_its_mirror_image()
+  }
+
+  check_quiz("--seed 1", 30)
 }

@@ -1,0 +1,119 @@
+// Someone who sits the test, and sees only the SVG. They rebuild each shape from its polygons, and
+// compare shapes by walking along them. Of the program's code, they use only vector arithmetic.
+import ./space { Vector }
+
+// The steps from each cube of a chain to the next, in the viewer's space.
+pub data Chain { steps: List<Vector> }
+
+// A step, in terms of the first two arms of its chain and their cross product.
+type Move = (F64, F64, F64)
+
+fn is_near(a: Vector, b: Vector) -> Bool { (a.x - b.x).hypot(a.y - b.y) < 0.1 }
+
+fn Vector.to(self, other: Vector) -> Vector { other.plus(@times(-1.0)) }
+
+pub fn between(text: Str, before: Str, after: Str) -> Str {
+  (_, some(rest)) = text.cut_text(before) else panic("the text isn't there")
+  rest.cut_text(after).0
+}
+
+fn read_polygons(figure: Str) -> List<List<Vector>> {
+  polygons = figure.lines().filter(line => line.starts_with("<polygon"))
+  polygons.map(line => between(line, `points="`, `"`).words().map(pair => {
+    (x, some(y)) = pair.cut(',') else panic("a point has two numbers")
+    Vector { x: x.to_float() else panic("x"), y: -(y.to_float() else panic("y")), z: 0.0 }
+  }))
+}
+
+fn has_corner(face: [Vector], point: Vector) -> Bool { face.any(corner => is_near(corner, point)) }
+
+// The three edges that lead away from a cube's nearest corner. The nearest cube is painted last,
+// and shows all three of its faces.
+fn read_edges(faces: [List<Vector>]) -> List<Vector> {
+  nearest = faces.last_items(3)
+  shared = nearest[0].first_where(corner => nearest.all(face => has_corner(face, corner)))
+    else panic("the last three faces meet")
+  var edges = List<Vector>()
+  for face in nearest {
+    at = face.find_where(corner => is_near(corner, shared)) else panic("it's shared")
+    edges.push(shared.to(face[(at + 1) % 4]))
+  }
+
+  // All three are really the same length, which gives their depths.
+  squared_length = edges.sum(edge => edge.dot(edge)) / 2.0
+  edges.map(edge => Vector { ..edge, z: -(squared_length - edge.dot(edge)).sqrt() })
+}
+
+// Each cube is known by its nearest corner, from which two of `edges` run along each of its faces.
+fn read_cubes(faces: [List<Vector>], edges: [Vector]) -> List<Vector> {
+  var cubes = List<Vector>()
+  for face in faces {
+    cube = face.first_where(corner => edges.count(edge => has_corner(face, corner.plus(edge))) == 2)
+      else panic("every face belongs to a cube")
+    if not has_corner(cubes, cube) { cubes.push(cube) }
+  }
+
+  cubes
+}
+
+pub fn read_chain(figure: Str) -> Chain {
+  faces = read_polygons(figure)
+  edges = read_edges(faces)
+  ways = edges + edges.map(edge => edge.times(-1.0))
+  var cubes = read_cubes(faces, edges)
+  var at = cubes.first_where(cube => ways.count(way => has_corner(cubes, cube.plus(way))) == 1)
+    else panic("a chain has an end")
+  var steps = List<Vector>()
+  loop {
+    cubes.retain(cube => not is_near(cube, at))
+    if cubes.is_empty() { return Chain { steps } }
+    [step] = ways.filter(way => has_corner(cubes, at.plus(way))) else panic("there's one way on")
+    steps.push(step.unit())
+    at = cubes.first_where(cube => is_near(cube, at.plus(step))) else panic("it was just found")
+  }
+}
+
+fn Chain.from_each_end(self) -> List<Chain> {
+  [self, Chain { steps: @steps.reversed().map(step => step.times(-1.0)) }]
+}
+
+fn Chain.without_first_arm(self) -> Chain {
+  bend = @steps.find_where(step => step.dot(@steps[0]) < 0.5) else panic("a chain has a bend")
+  Chain { steps: @steps[bend..] }
+}
+
+fn Chain.frame(self) -> List<Vector> {
+  second = @without_first_arm().steps[0]
+  [@steps[0], second, @steps[0].cross(second)]
+}
+
+// Directions for walking along the chain, which don't depend on how it's turned.
+fn Chain.moves(self) -> List<Move> {
+  frame = @frame()
+  @steps.map(
+    step => (step.dot(frame[0]).round(), step.dot(frame[1]).round(), step.dot(frame[2]).round())
+  )
+}
+
+// The smallest turn that takes this chain to the other, in degrees, if there is one.
+pub fn Chain.turn_to(self, other: Chain) -> F64? {
+  alike = other.from_each_end().filter(walked => walked.moves() == @moves())
+  alike
+    .map(walked => {
+      trace = [0, 1, 2].sum(i => @frame()[i].dot(walked.frame()[i]))
+      ((trace - 1.0) / 2.0).clamp(-1.0, 1.0).acos().to_degrees()
+    })
+    .min_by(degrees => degrees)
+}
+
+pub fn Chain.in_a_mirror(self) -> Chain {
+  Chain { steps: @steps.map(step => Vector { ..step, x: -step.x }) }
+}
+
+pub fn Chain.is_same_but_for_an_end_arm(self, other: Chain) -> Bool {
+  @steps.size == other.steps.size
+    and @from_each_end().any(
+      mine => other.from_each_end()
+        .any(theirs => mine.without_first_arm().moves() == theirs.without_first_arm().moves())
+    )
+}
