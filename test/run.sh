@@ -10,3 +10,13 @@ code=0
 "$PROGRAM" sheet --out missing/sheet.svg 2> err || code=$?
 test "$code" = 1
 grep -q 'no such file or folder' err
+
+# A long key is written to its end.
+"$PROGRAM" key --seed 1 --questions 300 > key.svg
+test "$(grep -c '>Answer ' key.svg)" = 300
+test "$(tail -n 1 key.svg)" = '</svg>'
+
+# The longest sheet would take years, but its rows are printed as they're made.
+"$PROGRAM" sheet --seed 18446744073709551615 --questions 4294967295 | head -n 2000 > start.svg
+grep -q 'viewBox="0 0 840 876173328348"' start.svg
+test "$(grep -c 'class="question"' start.svg)" -ge 5
