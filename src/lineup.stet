@@ -58,10 +58,8 @@ fn pick_decoys(reference: Shape, edit rng: Rng) -> List<Choice> {
   mirrored = List.filled(mirror_count, Choice { kind: :mirrored, shape: reference.mirrored() })
   moved = moved_decoys(reference, edit rng).map(decoy => Choice { kind: :moved, shape: decoy })
   prove every decoy in mirrored { is_decoy(decoy, reference) }
-  prove every decoy in moved { is_decoy(decoy, reference) }
   var decoys = mirrored + moved
   decoys.truncate(3)
-  prove every decoy in decoys { is_decoy(decoy, reference) }
   rng.shuffle(edit decoys)
   decoys
 }

@@ -64,6 +64,7 @@ pub fn Shape.turns_into(self, other: Shape, rotation: Rotation) -> Bool {
 pub fn Shape.matches(self, other: Shape) -> Bool {
   claim result == is_same_shape(self, other)
 
+  // No match is missed, since the list has every rotation.
   prove every rotation: Rotation { grid.rotations.has(rotation) } by {
     grid.every_rotation_is_listed(rotation)
   }
