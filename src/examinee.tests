@@ -101,7 +101,9 @@ pub fn Chain.turn_to(self, other: Chain) -> F64? {
   alike
     .map(walked => {
       trace = [0, 1, 2].sum(i => @frame()[i].dot(walked.frame()[i]))
-      ((trace - 1.0) / 2.0).clamp(-1.0, 1.0).acos().to_degrees()
+      var axis = Vector { x: 0.0, y: 0.0, z: 0.0 }
+      for i in 0..3 { axis = axis.plus(@frame()[i].cross(walked.frame()[i])) }
+      axis.dot(axis).sqrt().atan2(trace - 1.0).to_degrees()
     })
     .min_by(degrees => degrees)
 }

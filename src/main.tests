@@ -78,8 +78,8 @@ fn check_question(asked: Str, answered: Str) {
       expect answered.contains(">Answer {letter}<")
       check_turn(asked, answered, measured)
       stages = sections(answered, `class="figure"`)
-      expect (read_chain(stages[0]).turn_to(reference) else 180.0) < 5.0
-      expect (read_chain(stages[4]).turn_to(choice) else 180.0) < 5.0
+      expect (read_chain(stages[0]).turn_to(reference) else 180.0) < 0.5
+      expect (read_chain(stages[4]).turn_to(choice) else 180.0) < 0.5
     } else if reference.in_a_mirror().turn_to(choice) is not none {
       expect answered.contains("{letter}: mirror image")
     } else {
@@ -89,12 +89,12 @@ fn check_question(asked: Str, answered: Str) {
   }
 }
 
-// The SVG's coordinates are rounded, which near 0 and 180 degrees can add up to a few degrees.
+// The SVG's coordinates are rounded, so the measured turn isn't exact.
 fn check_turn(asked: Str, answered: Str, measured: F64) {
   grade = if measured < 70.0 { "Easy" } else if measured < 130.0 { "Medium" } else { "Hard" }
   expect asked.contains(">{grade}<")
   stated = between(answered, ">{grade}, ", "°").to_float() else panic("the key gives the turn")
-  expect (stated - measured).abs() < 5.0
+  expect (stated - measured).abs() < 0.5
 }
 
 fn check_quiz(options: Str, count: Int) {
