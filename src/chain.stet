@@ -11,6 +11,58 @@ const most_cubes = 12
 // be flat, and those can't have a mirrored decoy.
 const twist_chance = 0.7
 
+spec fn share_a_face(a: Cell, b: Cell) -> Bool {
+  (a.x - b.x).abs() + (a.y - b.y).abs() + (a.z - b.z).abs() == 1
+}
+
+spec fn touch(a: Cell, b: Cell) -> Bool {
+  -1 <= a.x - b.x <= 1 and -1 <= a.y - b.y <= 1 and -1 <= a.z - b.z <= 1
+}
+
+spec fn never_touches_itself(cubes: [Cell]) -> Bool {
+  every i in 0..cubes.size {
+    every j in i + 3..cubes.size { not touch(cubes[i], cubes[j]) }
+  }
+}
+
+spec fn is_straight(a: Cell, b: Cell, c: Cell) -> Bool {
+  b.x - a.x == c.x - b.x and b.y - a.y == c.y - b.y and b.z - a.z == c.z - b.z
+}
+
+spec fn is_right_angle(a: Cell, b: Cell, c: Cell) -> Bool {
+  (b.x - a.x) * (c.x - b.x) + (b.y - a.y) * (c.y - b.y) + (b.z - a.z) * (c.z - b.z) == 0
+}
+
+// Whether the cubes before `bend` are in line with it, and the next one isn't.
+spec fn first_arm_ends_at(cubes: [Cell], bend: Int) -> Bool {
+  1 <= bend < cubes.size - 1
+    and (every i in 1..bend { is_straight(cubes[i - 1], cubes[i], cubes[i + 1]) })
+    and not is_straight(cubes[bend - 1], cubes[bend], cubes[bend + 1])
+}
+
+// Whether the first arm has swung about `bend` to point another way, and all else has stayed put.
+spec fn swings_about(before: [Cell], after: [Cell], bend: Int) -> Bool {
+  after.size == before.size
+    and first_arm_ends_at(before, bend)
+    and first_arm_ends_at(after, bend)
+    and (every i in bend..before.size { after[i] == before[i] })
+    and (any i in 0..bend { after[i] != before[i] })
+    and share_a_face(after[bend - 1], after[bend])
+    and is_right_angle(after[bend - 1], after[bend], after[bend + 1])
+    and never_touches_itself(after)
+}
+
+spec fn has_first_arm_moved(before: [Cell], after: [Cell]) -> Bool {
+  opaque
+  any bend in 0..before.size { swings_about(before, after, bend) }
+}
+
+// `after` lists its cubes from the end that moved.
+pub spec fn has_one_arm_moved(before: Shape, after: Shape) -> Bool {
+  has_first_arm_moved(before.cubes, after.cubes)
+    or has_first_arm_moved(before.cubes.reversed(), after.cubes)
+}
+
 pub fn grow(edit rng: Rng) -> Shape {
   loop {
     chain = wander(edit rng)
@@ -50,6 +102,8 @@ fn arm_directions(edit rng: Rng, count: Int) -> List<Direction> {
 
 // Whether no two cubes touch, even at a corner, apart from neighbors and those around a bend.
 fn stays_apart(chain: Shape) -> Bool {
+  claim result == never_touches_itself(chain.cubes)
+
   for i, cube in chain.cubes {
     for j in i + 3..chain.cubes.size {
       gap = chain.cubes[j].minus(cube)
@@ -62,6 +116,8 @@ fn stays_apart(chain: Shape) -> Bool {
 
 // The position of the cube at which the first arm meets the second.
 pub fn first_bend(chain: Shape) -> Int {
+  claim first_arm_ends_at(chain.cubes, result)
+
   cubes = chain.cubes
   for i in 1..cubes.size - 1 {
     if cubes[i + 1].minus(cubes[i]) != cubes[i].minus(cubes[i - 1]) { return i }
@@ -72,10 +128,14 @@ pub fn first_bend(chain: Shape) -> Int {
 
 // Every chain that's made by swinging one end arm about its bend, to point another way.
 pub fn with_one_arm_moved(chain: Shape) -> List<Shape> {
+  claim every moved in result { has_one_arm_moved(chain, moved) }
+
   with_first_arm_moved(chain) + with_first_arm_moved(Shape { cubes: chain.cubes.reversed() })
 }
 
 fn with_first_arm_moved(chain: Shape) -> List<Shape> {
+  claim every moved in result { has_first_arm_moved(chain.cubes, moved.cubes) }
+
   bend = first_bend(chain)
   pivot = chain.cubes[bend]
   second_arm = chain.cubes[bend + 1].minus(pivot)
@@ -84,7 +144,17 @@ fn with_first_arm_moved(chain: Shape) -> List<Shape> {
     if direction.step().dot(second_arm) != 0 { continue }
     arm = List.filled_by(bend, i => pivot.plus(direction.step().times(bend - i)))
     moved = Shape { cubes: arm + chain.cubes[bend..] }
-    if moved != chain and stays_apart(moved) { chains.push(moved) }
+    if moved != chain and stays_apart(moved) {
+      prove every i in 0..=bend {
+        moved.cubes[i].x == pivot.x + direction.x * (bend - i)
+          and moved.cubes[i].y == pivot.y + direction.y * (bend - i)
+          and moved.cubes[i].z == pivot.z + direction.z * (bend - i)
+      }
+
+      prove swings_about(chain.cubes, moved.cubes, bend) by { cases direction }
+      prove has_first_arm_moved(chain.cubes, moved.cubes)
+      chains.push(moved)
+    }
   }
 
   chains

@@ -1,6 +1,6 @@
 // Picks the four shapes that a reference is compared with: one true copy and three decoys.
 import random { Rng }
-import ./chain
+import ./chain { has_one_arm_moved }
 import ./shape { Shape, is_same_shape }
 
 pub table Kind | description: Str {
@@ -30,7 +30,8 @@ spec fn is_what_it_says(choice: Choice, reference: Shape) -> Bool {
   match choice.kind {
     :same => choice.shape == reference
     :mirrored => choice.shape == reference.mirrored()
-    :moved => not is_same_shape(reference.mirrored(), choice.shape)
+    :moved => has_one_arm_moved(reference, choice.shape)
+      and not is_same_shape(reference.mirrored(), choice.shape)
   }
 }
 
@@ -67,6 +68,7 @@ fn pick_decoys(reference: Shape, edit rng: Rng) -> List<Choice> {
 // Moving an arm can give back the reference, its mirror image or an earlier decoy, seen from
 // another side. Those are left out.
 fn moved_decoys(reference: Shape, edit rng: Rng) -> List<Shape> {
+  claim every decoy in result { has_one_arm_moved(reference, decoy) }
   claim every decoy in result {
     not is_same_shape(reference, decoy) and not is_same_shape(reference.mirrored(), decoy)
   }
