@@ -33,6 +33,22 @@ spec fn is_right_angle(a: Cell, b: Cell, c: Cell) -> Bool {
   (b.x - a.x) * (c.x - b.x) + (b.y - a.y) * (c.y - b.y) + (b.z - a.z) * (c.z - b.z) == 0
 }
 
+spec fn is_unbroken(cubes: [Cell]) -> Bool {
+  every i in 1..cubes.size { share_a_face(cubes[i - 1], cubes[i]) }
+}
+
+spec fn never_doubles_back(cubes: [Cell]) -> Bool {
+  every i in 2..cubes.size { cubes[i - 2] != cubes[i] }
+}
+
+pub spec fn is_chain(shape: Shape) -> Bool {
+  opaque
+  9 <= shape.cubes.size <= 12
+    and is_unbroken(shape.cubes)
+    and never_doubles_back(shape.cubes)
+    and never_touches_itself(shape.cubes)
+}
+
 // Whether the cubes before `bend` are in line with it, and the next one isn't.
 spec fn first_arm_ends_at(cubes: [Cell], bend: Int) -> Bool {
   1 <= bend < cubes.size - 1
@@ -64,21 +80,43 @@ pub spec fn has_one_arm_moved(before: Shape, after: Shape) -> Bool {
 }
 
 pub fn grow(edit rng: Rng) -> Shape {
+  claim is_chain(result)
+
   loop {
     chain = wander(edit rng)
     if fewest_cubes <= chain.cubes.size <= most_cubes and stays_apart(chain) { return chain }
   }
 }
 
+spec fn leads(direction: Direction, from: Cell, to: Cell) -> Bool {
+  to.x == from.x + direction.x and to.y == from.y + direction.y and to.z == from.z + direction.z
+}
+
 // Makes a chain of four or five arms, which may run into itself.
 fn wander(edit rng: Rng) -> Shape {
+  claim is_unbroken(result.cubes) and never_doubles_back(result.cubes)
+
   directions = arm_directions(edit rng, rng.between(4, 5))
   var tip = grid.origin
   var cubes: List<Cell> = [tip]
   for arm, direction in directions {
+    invariant cubes.last() == tip and is_unbroken(cubes) and never_doubles_back(cubes)
+    invariant if arm == 0 {
+      cubes.size == 1
+    } else {
+      cubes.size >= 2 and leads(directions[arm - 1], cubes[cubes.size - 2], tip)
+    }
+
     // An inner arm needs two steps to keep the arms on either side of it apart.
     is_inner = 0 < arm < directions.size - 1
-    for _ in 0..rng.between(if is_inner { 2 } else { 1 }, 3) {
+    for done in 0..rng.between(if is_inner { 2 } else { 1 }, 3) {
+      invariant cubes.last() == tip and is_unbroken(cubes) and never_doubles_back(cubes)
+      invariant if done > 0 {
+        cubes.size >= 2 and leads(direction, cubes[cubes.size - 2], tip)
+      } else {
+        cubes.size == 1 or (arm > 0 and leads(directions[arm - 1], cubes[cubes.size - 2], tip))
+      }
+
       tip = tip.plus(direction.step())
       cubes.push(tip)
     }
@@ -88,6 +126,8 @@ fn wander(edit rng: Rng) -> Shape {
 }
 
 fn arm_directions(edit rng: Rng, count: Int) -> List<Direction> {
+  claim every i in 1..result.size { result[i - 1].is_square_to(result[i]) }
+
   start = grid.rotations[rng.below(grid.rotations.size)]
   var directions: List<Direction> = [start.x_to, start.y_to]
   for arm in 2..count {

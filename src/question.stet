@@ -26,6 +26,7 @@ pub type Question {
   // The reference on its way to the answer, without either end.
   between: List<View>,
 }
+  claim chain.is_chain(@lineup.reference)
   // The pictures are of the lineup's shapes, in its order.
   claim @reference.shape == @lineup.reference
   claim @choices.size == 4
@@ -62,6 +63,8 @@ pub fn make(wanted: Grade, edit rng: Rng) -> Question {
 // Every choice is turned just as far and has to pass the same tests, so that its angle doesn't
 // give the answer away.
 fn arrange(shapes: Lineup, degrees: Degrees, edit rng: Rng) -> Question? {
+  proved require chain.is_chain(shapes.reference)
+
   claim if result is some(question) { question.degrees == degrees }
 
   reference = try upright_view(shapes.reference, edit rng)
