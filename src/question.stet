@@ -6,7 +6,7 @@ import ./grid
 import ./lineup { Lineup }
 import ./shape { Shape }
 import ./space { Pose, Turn, Vector }
-import ./view { View }
+import ./view { View, is_fit_for_the_sheet }
 
 // The key shows the turn in this many equal steps.
 pub const step_count = 4
@@ -31,6 +31,8 @@ pub type Question {
   claim @reference.shape == @lineup.reference
   claim @choices.size == 4
   claim every i in 0..4 { @choices[i].shape == @lineup.choices[i].shape }
+  claim is_fit_for_the_sheet(@reference)
+  claim every choice in @choices { is_fit_for_the_sheet(choice) }
 
 // A view of a shape after a turn from the reference's pose, and the axis of that turn.
 data Turned { axis: Vector, view: View }
@@ -80,7 +82,7 @@ fn arrange(shapes: Lineup, degrees: Degrees, edit rng: Rng) -> Question? {
 }
 
 fn upright_view(shape: Shape, edit rng: Rng) -> View? {
-  claim if result is some(seen) { seen.shape == shape }
+  claim if result is some(seen) { seen.shape == shape and is_fit_for_the_sheet(seen) }
 
   for _ in 0..tries_for_each_view {
     pose = space.upright(360.0 * rng.float(), 15.0 + 20.0 * rng.float())
@@ -97,7 +99,9 @@ fn turned_view(
   others: [Turned],
   edit rng: Rng,
 ) -> Turned? {
-  claim if result is some(turned) { turned.view.shape == shape }
+  claim if result is some(turned) {
+    turned.view.shape == shape and is_fit_for_the_sheet(turned.view)
+  }
 
   for _ in 0..tries_for_each_view {
     axis = random_axis(edit rng)

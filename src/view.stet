@@ -21,11 +21,22 @@ pub type View {
   // Painted in this order, each face covers what's behind it. Wholly hidden faces are left out.
   pub readonly faces: List<Face>,
 }
-  claim every cube in 0..@shape.cubes.size { area_of_cube(@faces, cube) >= least_area }
+  claim every cube in 0..@shape.cubes.size { shown_area(@faces, cube) >= 0.1 }
+
+// The claims in this file spell their limits out, so that a slip in a constant can't change them.
+spec fn shown_area(faces: [Face], cube: Int) -> F64 {
+  last = faces.last() else return 0.0
+  before = shown_area(faces[..faces.size - 1], cube)
+  if last.cube == cube { before + last.visible_area } else { before }
+}
 
 fn area_of_cube(faces: [Face], cube: Int) -> F64 {
+  claim identical(result, shown_area(faces, cube))
+
   var area = 0.0
-  for face in faces {
+  for done, face in faces {
+    invariant identical(area, shown_area(faces[..done], cube))
+
     if face.cube == cube { area += face.visible_area }
   }
 
@@ -85,8 +96,20 @@ fn outline_of(cell: Cell, facing: Direction, pose: Pose) -> Polygon {
   Polygon { corners }
 }
 
+pub spec fn is_fit_for_the_sheet(view: View) -> Bool {
+  opaque
+  view.pose.x.z.abs() >= 0.3
+    and view.pose.y.z.abs() >= 0.3
+    and view.pose.z.z.abs() >= 0.3
+    and (every cube in 0..view.shape.cubes.size { shown_area(view.faces, cube) >= 0.35 })
+    and view.overlap() <= 1.0
+    and not view.has_false_joint()
+}
+
 // Whether someone could work the shape out from this picture alone, as they must on the sheet.
 pub fn View.is_clear(self) -> Bool {
+  claim result == is_fit_for_the_sheet(self)
+
   shows_three_sides(@pose)
     and (every cube in 0..@shape.cubes.size { area_of_cube(@faces, cube) >= least_clear_area })
     and @overlap() <= most_clear_overlap
