@@ -19,6 +19,7 @@ pub type Lineup {
   claim @choices.size == 4 and @answer < 4
   // Exactly one choice matches the reference, and it's the answer.
   claim every i, choice in @choices { is_same_shape(@reference, choice.shape) == (i == @answer) }
+  claim @choices[@answer].shape == @reference
   // The key says truly what each choice is.
   claim every choice in @choices { is_what_it_says(choice, @reference) }
   // A shape that equals its own mirror image never gets a mirrored decoy.

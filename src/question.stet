@@ -33,6 +33,25 @@ pub type Question {
   claim every i in 0..4 { @choices[i].shape == @lineup.choices[i].shape }
   claim is_fit_for_the_sheet(@reference)
   claim every choice in @choices { is_fit_for_the_sheet(choice) }
+  // The turn that the key states leads to the answer, by way of its quarters.
+  claim is_turned(@choices[@lineup.answer], @reference.pose, @axis, F64(@degrees))
+  claim are_on_the_way(@between, @reference.shape, @reference.pose, @axis, @degrees)
+
+spec fn is_turned(seen: View, start: Pose, axis: Vector, degrees: F64) -> Bool {
+  identical(seen.pose, start.turned(Turn { axis, degrees }))
+}
+
+spec fn are_on_the_way(
+  views: [View],
+  shape: Shape,
+  start: Pose,
+  axis: Vector,
+  degrees: Degrees,
+) -> Bool {
+  views.size == 3 and every i, seen in views {
+    seen.shape == shape and is_turned(seen, start, axis, F64(degrees * (i + 1)) / 4.0)
+  }
+}
 
 // A view of a shape after a turn from the reference's pose, and the axis of that turn.
 data Turned { axis: Vector, view: View }
@@ -41,10 +60,12 @@ pub fn Question.grade(self) -> Grade { grade.of_turn(@degrees) }
 
 // The pictures in the key, from the reference to the answer.
 pub fn Question.stages(self) -> List<View> {
-  claim result.size >= 2
+  claim result.size == 5 and every stage in result { stage.shape == @reference.shape }
   claim identical(result[0], @reference)
-  claim identical(result[result.size - 1], @choices[@lineup.answer])
+  claim are_on_the_way(result[1..4], @reference.shape, @reference.pose, @axis, @degrees)
+  claim identical(result[4], @choices[@lineup.answer])
 
+  prove @lineup.choices[@lineup.answer].shape == @lineup.reference
   var stages: List<View> = [@reference]
   stages.extend(@between)
   stages.push(@choices[@lineup.answer])
@@ -103,6 +124,8 @@ fn turned_view(
     turned.view.shape == shape and is_fit_for_the_sheet(turned.view)
   }
 
+  claim if result is some(turned) { is_turned(turned.view, start, turned.axis, F64(degrees)) }
+
   for _ in 0..tries_for_each_view {
     axis = random_axis(edit rng)
     end = start.turned(Turn { axis, degrees: F64(degrees) })
@@ -143,6 +166,8 @@ pub fn degrees_after(step: Int, whole_turn: Degrees) -> F64 {
 
 // Returns none if any of them hides a cube.
 fn views_on_the_way(shape: Shape, start: Pose, axis: Vector, degrees: Degrees) -> List<View>? {
+  claim if result is some(views) { are_on_the_way(views, shape, start, axis, degrees) }
+
   var views = List<View>()
   for step in 1..step_count {
     turn = Turn { axis, degrees: degrees_after(step, degrees) }
