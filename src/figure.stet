@@ -1,9 +1,9 @@
-// Draws a view as shaded SVG polygons.
+// Draws a picture as shaded SVG polygons.
 import markup
 import ./polygon { Point }
 import ./space { Vector }
 import ./svg { Box }
-import ./view { Face, View }
+import ./view { Face, Picture }
 
 // The colors of a face that's turned away from the light, and of one that's turned to it.
 pub data Paint { dark: [u8; 3], light: [u8; 3] }
@@ -19,10 +19,10 @@ const largest_scale = 26.0
 
 data Bounds { center: Point, width: F64, height: F64 }
 
-fn bounds_of(view: View) -> Bounds {
+fn bounds_of(picture: Picture) -> Bounds {
   var left = F64.infinity(), right = -F64.infinity()
   var bottom = F64.infinity(), top = -F64.infinity()
-  for face in view.faces {
+  for face in picture.faces {
     for corner in face.outline.corners {
       left = min(left, corner.x)
       right = max(right, corner.x)
@@ -35,22 +35,22 @@ fn bounds_of(view: View) -> Bounds {
   Bounds { center, width: right - left, height: top - bottom }
 }
 
-// The scale at which each of these views fits a box. Sharing one keeps all the cubes the same size.
-pub fn shared_scale(views: [View], box: Box) -> F64 {
+// The scale at which each picture fits a box. Sharing one keeps all the cubes the same size.
+pub fn shared_scale(pictures: [Picture], box: Box) -> F64 {
   var scale = largest_scale
-  for view in views {
-    bounds = bounds_of(view)
+  for picture in pictures {
+    bounds = bounds_of(picture)
     scale = min(scale, min(box.width / bounds.width, box.height / bounds.height))
   }
 
   scale
 }
 
-// Draws a view in the middle of a box. `paint_of` takes a cube's position in its shape.
-pub fn draw(view: View, box: Box, scale: F64, paint_of: fn(Int) -> Paint) -> Html {
-  center = bounds_of(view).center
+// Draws a picture in the middle of a box. `paint_of` takes a cube's position in its shape.
+pub fn draw(picture: Picture, box: Box, scale: F64, paint_of: fn(Int) -> Paint) -> Html {
+  center = bounds_of(picture).center
   var polygons = List<Html>()
-  for face in view.faces {
+  for face in picture.faces {
     points = face.outline.corners.map(
       corner => svg.point(
         box.center_x() + (corner.x - center.x) * scale,

@@ -2,7 +2,9 @@ import ./samples { walk }
 
 const box = Box { left: 10.0, top: 20.0, width: 100.0, height: 40.0 }
 
-fn face_on(steps: Str) -> View { view.of(walk(steps), space.face_on) else panic("it's flat") }
+fn face_on(steps: Str) -> Picture {
+  view.of(walk(steps), space.face_on)?.picture() else panic("it's flat")
+}
 
 test "the shape's up is the page's up, and it's centered in its box" {
   black = Paint { dark: [0, 0, 0], light: [0, 0, 0] }

@@ -51,7 +51,7 @@ fn draw_row(question: Question) -> Html {
 }
 
 fn draw_stages(question: Question) -> Html {
-  stages = question.stages()
+  stages = question.stages().map(stage => stage.picture())
   scale = figure.shared_scale(stages, column(0))
   bend = chain.first_bend(question.reference.shape)
   var parts = List<Html>()

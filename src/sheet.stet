@@ -2,10 +2,12 @@
 import io
 import markup
 import ./figure
+import ./grade { Grade }
 import ./page
 import ./question { Question }
 import ./quiz { Quiz }
 import ./svg { Box, Font }
+import ./view { Picture }
 
 pub fn write(quiz: Quiz, add: fn([u8]) fails io.Error) {
   labels = page.Labels {
@@ -25,15 +27,35 @@ fn column(index: Int) -> Box {
 }
 
 fn draw_row(question: Question) -> Html {
-  scale = figure.shared_scale(question.choices + [question.reference], column(0))
+  choices = question.choices.map(choice => choice.picture())
+  lay_out(question.grade(), question.reference.picture(), choices)
+}
+
+// A row is drawn from the grade and the five pictures alone. Nothing in it can depend on which
+// choice is recorded as the answer, on what the decoys are, or on the axis of the turn.
+pub proof fn a_row_keeps_the_answer_secret(a: Question, b: Question) {
+  require a.grade() == b.grade()
+  require identical(a.reference.faces, b.reference.faces)
+  require every i in 0..4 { identical(a.choices[i].faces, b.choices[i].faces) }
+
+  claim identical(draw_row(a), draw_row(b))
+
+  prove identical(
+    a.choices.map(choice => choice.picture()),
+    b.choices.map(choice => choice.picture()),
+  )
+}
+
+fn lay_out(grade: Grade, reference: Picture, choices: List<Picture>) -> Html {
+  scale = figure.shared_scale(choices + [reference], column(0))
   grade_font = Font { size: 12, color: svg.faint_ink, anchor: :end }
   divider = page.left + column_width
   var parts: List<Html> = [
-    svg.text(page.right, 22.0, grade_font, question.grade().title),
-    figure.draw(question.reference, column(0), scale, _ => figure.amber),
+    svg.text(page.right, 22.0, grade_font, grade.title),
+    figure.draw(reference, column(0), scale, _ => figure.amber),
     svg.line([svg.point(divider, 32.0), svg.point(divider, 190.0)], svg.rule_color, 1.0),
   ]
-  for i, choice in question.choices {
+  for i, choice in choices {
     box = column(i + 1)
     parts.push(figure.draw(choice, box, scale, _ => figure.blue))
     parts.push(bubble(box.center_x(), quiz.letters[i]))

@@ -14,7 +14,10 @@ const most_clear_overlap = 1.0
 // `cube` is a position in the shape's list of cubes.
 pub data Face { cube: Size, normal: Vector, outline: Polygon, visible_area: F64 }
 
-// Pictures are only drawn from a View, so none of them hides a cube.
+// All that drawing needs, without the shape, which could tell the sheet the answer. It only comes
+// from a View, so no picture hides a cube.
+pub type Picture { pub readonly faces: List<Face> }
+
 pub type View {
   pub readonly shape: Shape,
   pub readonly pose: Pose,
@@ -22,6 +25,8 @@ pub type View {
   pub readonly faces: List<Face>,
 }
   claim every cube in 0..@shape.cubes.size { shown_area(@faces, cube) >= 0.1 }
+
+pub fn View.picture(self) -> Picture { Picture { faces: @faces } }
 
 // The claims in this file spell their limits out, so that a slip in a constant can't change them.
 spec fn shown_area(faces: [Face], cube: Int) -> F64 {
