@@ -1,5 +1,6 @@
 // Someone who sits the test, and sees only the SVG. They rebuild each shape from its polygons, and
 // compare shapes by walking along them. Of the program's code, they use only vector arithmetic.
+import ./printout { Figure }
 import ./space { Vector }
 
 // The steps from each cube of a chain to the next, in the viewer's space.
@@ -11,19 +12,6 @@ type Move = (F64, F64, F64)
 fn is_near(a: Vector, b: Vector) -> Bool { (a.x - b.x).hypot(a.y - b.y) < 0.1 }
 
 fn Vector.to(self, other: Vector) -> Vector { other.plus(@times(-1.0)) }
-
-pub fn between(text: Str, before: Str, after: Str) -> Str {
-  (_, some(rest)) = text.cut_text(before) else panic("the text isn't there")
-  rest.cut_text(after).0
-}
-
-fn read_polygons(figure: Str) -> List<List<Vector>> {
-  polygons = figure.lines().filter(line => line.starts_with("<polygon"))
-  polygons.map(line => between(line, `points="`, `"`).words().map(pair => {
-    (x, some(y)) = pair.cut(',') else panic("a point has two numbers")
-    Vector { x: x.to_float() else panic("x"), y: -(y.to_float() else panic("y")), z: 0.0 }
-  }))
-}
 
 fn has_corner(face: [Vector], point: Vector) -> Bool { face.any(corner => is_near(corner, point)) }
 
@@ -56,8 +44,8 @@ fn read_cubes(faces: [List<Vector>], edges: [Vector]) -> List<Vector> {
   cubes
 }
 
-pub fn read_chain(figure: Str) -> Chain {
-  faces = read_polygons(figure)
+pub fn read_chain(figure: Figure) -> Chain {
+  faces = figure.patches.map(patch => patch.corners)
   edges = read_edges(faces)
   ways = edges + edges.map(edge => edge.times(-1.0))
   var cubes = read_cubes(faces, edges)

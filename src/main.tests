@@ -1,6 +1,7 @@
 // These tests run the real main on a simulated machine.
 import server/scenarios { CommandResult, read_file, run_command }
-import ./examinee { between, read_chain }
+import ./examinee { read_chain }
+import ./printout { Row, read_page }
 
 fn with_tool(scene: fn()) { scenarios.run(main, autostart: false, scene) }
 
@@ -59,52 +60,55 @@ test "a wrong command line exits with 2" with scenarios {
   })
 }
 
-// Returns what follows each `marker`.
-fn sections(drawn: Str, marker: Str) -> List<Str> {
-  var parts = drawn.split_text(marker).list()
-  parts.split_off(1)
-}
-
-// Works one question out from its row on the sheet, and compares that with its row in the key.
-fn check_question(asked: Str, answered: Str) {
-  figures = sections(asked, `class="figure"`).map(figure => read_chain(figure))
-  reference = figures[0]
-  choices = figures[1..]
-  expect choices.size == 4 and choices.all(choice => choice.steps.size == reference.steps.size)
+// Works one question out from its row on the sheet, and compares that with its row in the key. A
+// choice goes by the letter that's printed under it.
+fn check_question(asked: Row, answered: Row) {
+  reference = read_chain(asked.figures[0])
+  choices = asked.figures[1..].map(figure => read_chain(figure))
+  letters = asked.figures[1..].map(figure => asked.caption(figure))
+  expect letters == ["A", "B", "C", "D"]
+  expect choices.all(choice => choice.steps.size == reference.steps.size)
   expect choices.count(choice => reference.turn_to(choice) is not none) == 1
+  var decoys = List<Text>()
   for i, choice in choices {
-    letter = ["A", "B", "C", "D"][i]
+    letter = letters[i]
     if reference.turn_to(choice) is some(measured) {
-      expect answered.contains(">Answer {letter}<")
-      check_turn(asked, answered, measured)
-      stages = sections(answered, `class="figure"`)
+      expect answered.says("Answer {letter}")
+      degrees = check_turn(asked, answered, measured)
+      stages = answered.figures
+      expect answered.caption(stages[4]) == "{degrees}° is {letter}"
       expect (read_chain(stages[0]).turn_to(reference) else 180.0) < 0.5
       expect (read_chain(stages[4]).turn_to(choice) else 180.0) < 0.5
     } else if reference.in_a_mirror().turn_to(choice) is not none {
-      expect answered.contains("{letter}: mirror image")
+      decoys.push("{letter}: mirror image")
     } else {
       expect reference.is_same_but_for_an_end_arm(choice)
-      expect answered.contains("{letter}: one arm moved")
+      decoys.push("{letter}: one arm moved")
     }
   }
+
+  expect answered.says(decoys.join(", "))
 }
 
-// The SVG's coordinates are rounded, so the measured turn isn't exact.
-fn check_turn(asked: Str, answered: Str, measured: F64) {
-  grade = if measured < 70.0 { "Easy" } else if measured < 130.0 { "Medium" } else { "Hard" }
-  expect asked.contains(">{grade}<")
-  stated = between(answered, ">{grade}, ", "°").to_float() else panic("the key gives the turn")
-  expect (stated - measured).abs() < 0.5
+// Returns the size of the turn. The SVG's coordinates are rounded, so the measured one isn't exact.
+fn check_turn(asked: Row, answered: Row, measured: F64) -> Int {
+  degrees = [40, 60, 80, 100, 120, 140, 160, 180].first_where(
+    size => (F64(size) - measured).abs() < 0.5
+  ) else panic("the turn is one of the README's")
+  grade = if degrees <= 60 { "Easy" } else if degrees <= 120 { "Medium" } else { "Hard" }
+  expect asked.says(grade) and answered.says("{grade}, {degrees}°")
+  degrees
 }
 
 fn check_quiz(options: Str, count: Int) {
   with_tool(() => {
-    drawn_sheet = output_of("sheet -n {count} {options}")
-    drawn_key = output_of("key -n {count} {options}")
-    asked = sections(drawn_sheet, `class="question"`)
-    answered = sections(drawn_key, `class="question"`)
+    asked = read_page(output_of("sheet -n {count} {options}")).rows
+    answered = read_page(output_of("key -n {count} {options}")).rows
     expect asked.size == count and answered.size == count
-    for i in 0..count { check_question(asked[i], answered[i]) }
+    for i in 0..count {
+      expect asked[i].says("{i + 1}") and answered[i].says("{i + 1}")
+      check_question(asked[i], answered[i])
+    }
   })
 }
 

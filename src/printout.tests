@@ -1,0 +1,153 @@
+// Reads what's on a page back from its SVG. It refuses markup that it doesn't know, since an extra
+// attribute could move, hide or mark a picture. Here y points up, as it does in the viewer's space.
+import ./space { Vector }
+
+pub data Color { red: Int, green: Int, blue: Int }
+pub data Patch { corners: List<Vector>, color: Color }
+
+// The patches are in the order in which they're painted.
+pub data Figure { patches: List<Patch> }
+
+pub data Label { at: Vector, words: Text }
+pub data Line { points: List<Vector>, color: Color }
+
+// Places are from the row's top left corner, and the figures are in order from left to right.
+pub data Row {
+  top: F64,
+  figures: List<Figure> = [],
+  labels: List<Label> = [],
+  lines: List<Line> = [],
+  // The markup of all but the figures.
+  frame: Text = "",
+}
+
+pub data Page { width: F64, height: F64, rows: List<Row> }
+
+pub data Bounds { left: F64, right: F64, bottom: F64, top: F64 }
+
+pub fn bounds_of(points: [Vector]) -> Bounds {
+  var bounds = Bounds {
+    left: points[0].x,
+    right: points[0].x,
+    bottom: points[0].y,
+    top: points[0].y,
+  }
+
+  for point in points {
+    bounds.left = min(bounds.left, point.x)
+    bounds.right = max(bounds.right, point.x)
+    bounds.bottom = min(bounds.bottom, point.y)
+    bounds.top = max(bounds.top, point.y)
+  }
+
+  bounds
+}
+
+pub fn Bounds.center(self) -> Vector {
+  Vector { x: (@left + @right) / 2.0, y: (@bottom + @top) / 2.0, z: 0.0 }
+}
+
+pub fn Figure.bounds(self) -> Bounds { bounds_of(@patches.flat_map(patch => patch.corners)) }
+
+pub fn Row.says(self, words: Str) -> Bool { @labels.any(label => label.words == words) }
+
+// The words that are printed right under a figure.
+pub fn Row.caption(self, figure: Figure) -> Text {
+  bounds = figure.bounds()
+  [label] = @labels.filter(
+    label => label.at.y < bounds.bottom and (label.at.x - bounds.center().x).abs() < 1.0
+  ) else panic("a figure has one caption")
+  label.words
+}
+
+// What stands for each * in the pattern, if the line fits it.
+fn fields(line: Str, pattern: Str) -> List<Str>? {
+  parts = pattern.split('*').list()
+  var rest = try line.strip_prefix(parts[0])
+  var found = List<Str>()
+  for part in parts[1..] {
+    (field, after) = rest.cut_text(part)
+    if field.has('"') or field.has('<') { return none }
+    found.push(field)
+    rest = try after
+  }
+
+  if rest.is_empty() { found } else { none }
+}
+
+pub fn number(text: Str) -> F64 { text.to_float() else panic("that isn't a number") }
+
+fn place(x: Str, y: Str) -> Vector { Vector { x: number(x), y: -number(y), z: 0.0 } }
+
+fn read_points(text: Str) -> List<Vector> {
+  text.words().map(pair => {
+    (x, some(y)) = pair.cut(',') else panic("a point has two numbers")
+    place(x, y)
+  })
+}
+
+fn read_color(hex: Str) -> Color {
+  expect hex.size == 6
+  rgb = Int(hex.parse_digits(16) else panic("that isn't a color"))
+  Color { red: rgb >> 16, green: (rgb >> 8) & 255, blue: rgb & 255 }
+}
+
+const label_pattern =
+  `<text x="*" y="*" font-size="*" font-weight="*" fill="*" text-anchor="*">*</text>`
+
+const line_pattern = `<polyline points="*" fill="none" stroke="#*" stroke-width="*"/>`
+
+// Each of these reads from just after its group's opening tag, to the end of the group.
+fn read_figure(edit lines: Deque<Str>) -> Figure {
+  var patches = List<Patch>()
+  while lines.pop_front() is some(line) and line != "</g>" {
+    some([points, fill]) =
+      fields(line, `<polygon points="*" fill="#*"/>`) else panic("a figure has only polygons")
+    patches.push(Patch { corners: read_points(points), color: read_color(fill) })
+  }
+
+  Figure { patches }
+}
+
+fn read_row(top: F64, edit lines: Deque<Str>) -> Row {
+  var row = Row { top }
+  while lines.pop_front() is some(line) and line != "</g>" {
+    if line == `<g class="figure" stroke="#1f2933">` {
+      row.figures.push(read_figure(edit lines))
+      continue
+    }
+
+    row.frame.add("{line}\n")
+    if fields(line, label_pattern) is some([x, y, _, _, _, _, words]) {
+      row.labels.push(Label { at: place(x, y), words })
+    } else if fields(line, line_pattern) is some([points, color, _]) {
+      row.lines.push(Line { points: read_points(points), color: read_color(color) })
+    } else {
+      expect fields(line, `<circle cx="*" cy="*" r="*" fill="none" stroke="*"/>`) is not none
+    }
+  }
+
+  row.figures.sort_by(figure => figure.bounds().left)
+  row
+}
+
+pub fn read_page(svg: Str) -> Page {
+  (opening, some(body)) = svg.cut_text(">\n") else panic("there's no opening tag")
+  some([width, height, _, _, _]) = fields(
+    opening.words().list().join(" "),
+    `<svg xmlns="http://www.w3.org/2000/svg" viewBox="0 0 * *" width="*" height="*" font-family="*" stroke-linejoin="round" stroke-linecap="round"`,
+  ) else panic("that isn't the opening tag")
+  var lines = Deque<Str>(), rows = List<Row>()
+  for line in body.lines() { lines.push_back(line) }
+  expect lines.pop_front() == "<rect width=\"{width}\" height=\"{height}\" fill=\"white\"/>"
+  expect lines.pop_back() == "</svg>"
+  while lines.pop_front() is some(line) {
+    if fields(line, `<g class="question" transform="translate(0 *)">`) is some([top]) {
+      rows.push(read_row(number(top), edit lines))
+    } else {
+      expect fields(line, label_pattern) is not none
+    }
+  }
+
+  Page { width: number(width), height: number(height), rows }
+}
