@@ -23,6 +23,22 @@ pub data Row {
 
 pub data Page { width: F64, height: F64, rows: List<Row> }
 
+pub type Hue = red | amber | blue | other
+
+pub fn Color.hue(self) -> Hue {
+  across = F64(2 * @red - @green - @blue)
+  degrees = (F64(@green - @blue) * 3.0.sqrt()).atan2(across).to_degrees()
+  if 0.0 < degrees < 15.0 {
+    :red
+  } else if 30.0 < degrees < 50.0 {
+    :amber
+  } else if -160.0 < degrees < -140.0 {
+    :blue
+  } else {
+    :other
+  }
+}
+
 pub data Bounds { left: F64, right: F64, bottom: F64, top: F64 }
 
 pub fn bounds_of(points: [Vector]) -> Bounds {

@@ -16,6 +16,13 @@ grep -q 'no such file or folder' err
 test "$(grep -c '>Answer ' key.svg)" = 300
 test "$(tail -n 1 key.svg)" = '</svg>'
 
+# No letter is a good guess.
+for letter in A B C D; do
+  count=$(grep -c ">Answer $letter<" key.svg)
+  test "$count" -gt 50
+  test "$count" -lt 100
+done
+
 # The longest sheet would take years, but its rows are printed as they're made.
 "$PROGRAM" sheet --seed 18446744073709551615 --questions 4294967295 | head -n 2000 > start.svg
 grep -q 'viewBox="0 0 840 876173328348"' start.svg
