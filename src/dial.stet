@@ -46,7 +46,7 @@ fn arrow_path(axis: Vector) -> List<Vector> {
 }
 
 fn arrowhead(from: Vector, tip: Vector) -> List<Vector> {
-  back = Vector { x: from.x - tip.x, y: from.y - tip.y, z: 0.0 }.unit().times(7.0)
+  back = Vector { ..tip.to(from), z: 0.0 }.unit().times(7.0)
   [
     tip.plus(Turn { axis: space.face_on.z, degrees: 35.0 }.apply(back)),
     tip,

@@ -11,8 +11,6 @@ type Move = (F64, F64, F64)
 
 fn is_near(a: Vector, b: Vector) -> Bool { (a.x - b.x).hypot(a.y - b.y) < 0.1 }
 
-fn Vector.to(self, other: Vector) -> Vector { other.plus(@times(-1.0)) }
-
 fn has_corner(face: [Vector], point: Vector) -> Bool { face.any(corner => is_near(corner, point)) }
 
 // The three edges that lead away from a cube's nearest corner. The nearest cube is painted last,
@@ -27,9 +25,17 @@ fn read_edges(faces: [List<Vector>]) -> List<Vector> {
     edges.push(shared.to(face[(at + 1) % 4]))
   }
 
-  // All three are really the same length, which gives their depths.
-  squared_length = edges.sum(edge => edge.dot(edge)) / 2.0
-  edges.map(edge => Vector { ..edge, z: -(squared_length - edge.dot(edge)).sqrt() })
+  // All three are really the same length and square to each other, which gives their depths.
+  length = (edges.sum(edge => edge.dot(edge)) / 2.0).sqrt()
+  List.filled_by(3, i => {
+    opposite_face = edges[(i + 1) % 3].cross(edges[(i + 2) % 3])
+    Vector { ..edges[i], z: -opposite_face.z.abs() / length }
+  })
+}
+
+// The length of a cube's edge on the page.
+pub fn read_scale(figure: Figure) -> F64 {
+  read_edges(figure.patches.map(patch => patch.corners)).sum(edge => edge.length()) / 3.0
 }
 
 // Each cube is known by its nearest corner, from which two of `edges` run along each of its faces.
@@ -61,6 +67,13 @@ pub fn read_chain(figure: Figure) -> Chain {
   }
 }
 
+// The centers of its cubes.
+pub fn Chain.cubes(self) -> List<Vector> {
+  var cubes: List<Vector> = [Vector { x: 0.0, y: 0.0, z: 0.0 }]
+  for i, step in @steps { cubes.push(cubes[i].plus(step)) }
+  cubes
+}
+
 fn Chain.from_each_end(self) -> List<Chain> {
   [self, Chain { steps: @steps.reversed().map(step => step.times(-1.0)) }]
 }
@@ -70,7 +83,7 @@ fn Chain.without_first_arm(self) -> Chain {
   Chain { steps: @steps[bend..] }
 }
 
-fn Chain.frame(self) -> List<Vector> {
+pub fn Chain.frame(self) -> List<Vector> {
   second = @without_first_arm().steps[0]
   [@steps[0], second, @steps[0].cross(second)]
 }

@@ -1,4 +1,6 @@
-import ./printout { Page, read_page }
+import ./examinee { Chain, read_chain, read_scale }
+import ./inspector { inspect }
+import ./printout { Page, Row, read_page }
 
 fn sheet_for(seed: u64, count: quiz.Count) -> Page {
   var drawn = List<u8>()
@@ -19,4 +21,40 @@ test "nothing but its shape marks the answer out" (seed: u64) {
   for (i, grade) in [(1, "Medium"), (2, "Hard")] {
     expect rows[i].frame == rows[0].frame.replace(">1<", ">{i + 1}<").replace(">Easy<", ">{grade}<")
   }
+}
+
+// Each limit here is the one in NOTES.md, less what the SVG's rounding can take off it.
+fn check_pictures(row: Row) {
+  scale = read_scale(row.figures[0])
+  for figure in row.figures {
+    chain = read_chain(figure)
+    seen = inspect(figure, chain, scale)
+    for cube in 0..=chain.steps.size { expect seen.area_of(cube) > 0.345 }
+    expect seen.hidden_area < 1.02
+    expect chain.frame().all(axis => axis.z.abs() > 0.295)
+    expect_no_false_joint(chain)
+  }
+
+  upward = read_chain(row.figures[0])
+    .frame()
+    .map(axis => axis.times(if axis.y < 0.0 { -1.0 } else { 1.0 }))
+  expect upward.any(axis => axis.x.abs() < 0.005 and 14.5 < axis.z.asin().to_degrees() < 35.5)
+}
+
+// Two cubes that look as if they share a face really do.
+fn expect_no_false_joint(chain: Chain) {
+  cubes = chain.cubes()
+  for axis in chain.frame() {
+    for cube in cubes {
+      for other in cubes {
+        gap = cube.plus(axis).to(other)
+        if gap.length() > 0.5 { expect gap.x.hypot(gap.y) > 0.19 }
+      }
+    }
+  }
+}
+
+test "a row's pictures are true, clear and to one scale, and the first is upright" (seed: u64) {
+  set_time_limit(120s)
+  for row in sheet_for(seed, 3).rows { check_pictures(row) }
 }

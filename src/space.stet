@@ -22,7 +22,12 @@ pub fn Vector.cross(self, other: Vector) -> Vector {
   }
 }
 
-pub fn Vector.unit(self) -> Vector { @times(1.0 / @dot(self).sqrt()) }
+// The vector from this point to the other.
+pub fn Vector.to(self, other: Vector) -> Vector { other.plus(@times(-1.0)) }
+
+pub fn Vector.length(self) -> F64 { @dot(self).sqrt() }
+
+pub fn Vector.unit(self) -> Vector { @times(1.0 / @length()) }
 
 // The axis has length 1. The turn is counterclockwise, seen from the axis's tip.
 pub data Turn { axis: Vector, degrees: F64 }
