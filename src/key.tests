@@ -1,0 +1,106 @@
+import ./examinee { Chain, read_chain, read_scale }
+import ./inspector { Inspection, inspect }
+import ./printout { Line, Page, Row, read_page }
+import ./space { Turn, Vector }
+
+fn key_for(seed: u64, count: quiz.Count) -> Page {
+  var drawn = List<u8>()
+  write(Quiz { seed, count, grade: none }, bytes => drawn.extend(bytes))
+  read_page(drawn.utf8() else panic("SVG is text"))
+}
+
+fn Line.is_pale(self) -> Bool { @color.green > 128 }
+
+// Reads a turn from the dial alone. Returns the axis that it's counterclockwise about.
+fn read_axis(row: Row) -> Vector {
+  dial = row.lines.filter(line => line.points.all(point => point.x < row.figures[0].bounds().left))
+  [near_rod, far_rod] = dial
+      .filter(line => line.color.hue() != :red)
+      .sorted_by(line => line.is_pale())
+    else panic("the rod has two halves")
+  [head] = dial.filter(line => line.points.size == 3) else panic("the arrow has one head")
+  ring = dial.filter(line => line.color.hue() == :red and line.points.size == 2)
+  center = near_rod.points[0]
+  expect far_rod.is_pale() and not near_rod.is_pale()
+  expect far_rod.points[1].to(center).to(center.to(near_rod.points[1])).length() < 0.05
+
+  // The more the rod points at the viewer, the rounder its ring looks.
+  along = center.to(near_rod.points[1]).unit()
+  across = Vector { x: along.y, y: -along.x, z: 0.0 }
+  spokes = ring.flat_map(piece => piece.points.map(point => center.to(point)))
+  radius = spokes.map(spoke => spoke.dot(across).abs()).max_by(reach => reach) else panic("no ring")
+  tilt = (spokes.map(spoke => spoke.dot(along).abs()).max_by(reach => reach) else 0.0) / radius
+  for spoke in spokes {
+    expect (spoke.dot(along).hypot(spoke.dot(across) * tilt) - radius * tilt).abs() < 0.05
+  }
+
+  // The ring's near side is on the far end's side of the center, and isn't pale.
+  for piece in ring {
+    height = center.to(piece.points[0]).dot(along) + center.to(piece.points[1]).dot(along)
+    expect if piece.is_pale() { height > -0.05 } else { height < 0.05 }
+  }
+
+  // The head is at the end of the near side, and points away from it.
+  tip = head.points[1]
+  heading = head.points[0].to(tip).plus(head.points[2].to(tip)).unit()
+  expect ring.any(
+    piece => not piece.is_pale()
+      and piece.points.has(tip)
+      and piece.points.any(point => point.to(tip).dot(heading) > 1.0)
+  )
+
+  near_end = Vector { ..along.times((1.0 - tilt * tilt).sqrt()), z: tilt }
+  near_end.times(if heading.dot(across) > 0.0 { 1.0 } else { -1.0 })
+}
+
+// The degrees that are printed under each stage.
+fn read_degrees(row: Row) -> List<F64> {
+  captions = row.figures.map(figure => row.caption(figure))
+  expect captions.size == 5 and captions[0] == "Start"
+  [0.0] + captions[1..].map(caption => printout.number(caption.cut_text("°").0))
+}
+
+// Turns the first stage as the dial and each caption say, and compares that with what's drawn.
+fn inspect_stages(row: Row) -> List<Inspection> {
+  start = read_chain(row.figures[0])
+  scale = read_scale(row.figures[0])
+  axis = read_axis(row)
+  degrees = read_degrees(row)
+  List.filled_by(5, i => {
+    expect degrees[i] == degrees[4] * F64(i) / 4.0
+    turn = Turn { axis, degrees: degrees[i] }
+    inspect(row.figures[i], Chain { steps: start.steps.map(step => turn.apply(step)) }, scale)
+  })
+}
+
+// The cubes of each end arm, without the one at its bend.
+fn end_arms(chain: Chain) -> List<Set<Int>> {
+  steps = chain.steps
+  first = steps.find_where(step => step.dot(steps[0]) < 0.5) else panic("a chain has a bend")
+  last = steps.reversed().find_where(step => step.dot(steps[steps.size - 1]) < 0.5)
+    else panic("so it does")
+  [Set.of(List.filled_by(first, i => i)), Set.of(List.filled_by(last, i => steps.size - i))]
+}
+
+fn check_row(row: Row) {
+  chain = read_chain(row.figures[0])
+  stages = inspect_stages(row)
+  red = Set.of(stages[0].sightings.filter(seen => seen.color.hue() == :red).map(seen => seen.cube))
+  expect end_arms(chain).has(red)
+  for i, stage in stages {
+    body: printout.Hue = if i == 4 { :blue } else { :amber }
+    for seen in stage.sightings {
+      expect seen.color.hue() == if red.has(seen.cube) { :red } else { body }
+    }
+
+    // The limit is a tenth of a face, less what the SVG's rounding can take off it.
+    for cube in 0..=chain.steps.size { expect stage.area_of(cube) > 0.095 }
+  }
+}
+
+test "the stages follow the arrow and the captions, with one end arm red and no cube hidden" (
+  seed: u64,
+) {
+  set_time_limit(120s)
+  for row in key_for(seed, 3).rows { check_row(row) }
+}
