@@ -47,7 +47,13 @@ pub fn shared_scale(pictures: [Picture], box: Box) -> F64 {
 }
 
 // Draws a picture in the middle of a box. `paint_of` takes a cube's position in its shape.
-pub fn draw(picture: Picture, box: Box, scale: F64, paint_of: fn(Int) -> Paint) -> Html {
+pub fn draw(
+  picture: Picture,
+  box: Box,
+  scale: F64,
+  outline_width: F64,
+  paint_of: fn(Int) -> Paint,
+) -> Html {
   center = bounds_of(picture).center
   var polygons = List<Html>()
   for face in picture.faces {
@@ -61,7 +67,7 @@ pub fn draw(picture: Picture, box: Box, scale: F64, paint_of: fn(Int) -> Paint) 
     polygons.push("<polygon points=\"{points.join(" ")}\" fill=\"{fill}\"/>\n")
   }
 
-  "<g class=\"figure\" stroke=\"{svg.ink}\">\n{polygons}</g>\n"
+  "<g class=\"figure\" stroke=\"{svg.ink}\" stroke-width=\"{svg.number(outline_width)}\">\n{polygons}</g>\n"
 }
 
 fn shade(face: Face, paint: Paint) -> Text {

@@ -9,7 +9,7 @@ fn face_on(steps: Str) -> Picture {
 test "the shape's up is the page's up, and it's centered in its box" {
   black = Paint { dark: [0, 0, 0], light: [0, 0, 0] }
   white = Paint { dark: [255, 255, 255], light: [255, 255, 255] }
-  drawn = draw(face_on("RU"), box, 10.0, cube => if cube == 2 { white } else { black })
+  drawn = draw(face_on("RU"), box, 10.0, 1.0, cube => if cube == 2 { white } else { black })
   expect drawn.text().count("<polygon") == 3
   expect drawn.text().contains(`<polygon points="60,40 70,40 70,30 60,30" fill="#ffffff"/>`)
   expect drawn.text().contains(`<polygon points="50,50 60,50 60,40 50,40" fill="#000000"/>`)

@@ -2,7 +2,7 @@
 // which faces are in front. Only the areas come from the program's polygon module.
 import ./examinee { Chain }
 import ./polygon { Point, Polygon }
-import ./printout { Color, Figure, bounds_of }
+import ./printout { Color, Figure, Patch, bounds_of }
 import ./space { Vector }
 
 // How far a corner may be from its place on the page. The SVG's coordinates are rounded, and so
@@ -94,7 +94,32 @@ fn expect_the_nearest_on_top(sides: [Side], painted: [Side]) {
   }
 }
 
-// Expects the figure to be a true picture of the chain, at this scale, and says what shows in it.
+fn distance_to_outline(corners: [Vector], point: Vector) -> F64 {
+  var least = F64.infinity()
+  for i, from in corners {
+    edge = from.to(corners[(i + 1) % 4])
+    share = (from.to(point).dot(edge) / max(edge.dot(edge), 1e-9)).clamp(0.0, 1.0)
+    least = min(least, from.plus(edge.times(share)).to(point).length())
+  }
+
+  least
+}
+
+// Whether any of the first patch's color is left when they've all been painted and outlined. It
+// tries a Fibonacci lattice of points, which even a thin strip can't slip through.
+fn shows_its_color(patches: [Patch], outline_width: F64) -> Bool {
+  corners = patches[0].corners
+  any i in 0..987 {
+    across = corners[0].to(corners[1]).times(F64((493 + i * 610) % 987) / 987.0)
+    upward = corners[0].to(corners[3]).times(F64((493 + i) % 987) / 987.0)
+    point = corners[0].plus(across).plus(upward)
+    patches.all(patch => distance_to_outline(patch.corners, point) > outline_width / 2.0)
+      and patches[1..].all(patch => inset(patch.corners, point) <= 0.0)
+  }
+}
+
+// Expects the figure to be a true picture of the chain, at this scale, with some of each cube's
+// color left. Says how much of each shows.
 pub fn inspect(figure: Figure, chain: Chain, scale: F64) -> Inspection {
   sides = sides_of(chain, scale, figure)
   painted = figure.patches.map(patch => {
@@ -104,6 +129,11 @@ pub fn inspect(figure: Figure, chain: Chain, scale: F64) -> Inspection {
   })
 
   expect_the_nearest_on_top(sides, painted)
+  for cube in 0..=chain.steps.size {
+    expect any i in 0..painted.size {
+      painted[i].cube == cube and shows_its_color(figure.patches[i..], figure.outline_width)
+    }
+  }
 
   outlines = figure.patches.map(patch => Polygon {
     corners: patch.corners.map(corner => Point { x: corner.x / scale, y: corner.y / scale }),

@@ -31,6 +31,9 @@ fn describe_decoys(question: Question) -> Text {
 const dial_width = 80.0
 const column_width = 136.0
 
+// A stage may show a cube only as two thin strips, which the sheet's outlines would fill.
+const outline_width = 0.5
+
 fn column(stage: Int) -> Box {
   left = page.left + dial_width + column_width * F64(stage)
   Box { left: left + 8.0, top: 38.0, width: 120.0, height: 130.0 }
@@ -58,7 +61,12 @@ fn draw_stages(question: Question) -> Html {
   for step, stage in stages {
     box = column(step)
     body = if step == step_count { figure.blue } else { figure.amber }
-    parts.push(figure.draw(stage, box, scale, cube => if cube < bend { figure.red } else { body }))
+    parts.push(figure.draw(stage, box, scale, outline_width, cube => if cube < bend {
+      figure.red
+    } else {
+      body
+    }))
+
     parts.push(
       svg.text(box.center_x(), 188.0, Font { size: 12, anchor: :middle }, caption(question, step))
     )

@@ -104,3 +104,14 @@ test "the stages follow the arrow and the captions, with one end arm red and no 
   set_time_limit(120s)
   for row in key_for(seed, 3).rows { check_row(row) }
 }
+
+test "no cube is lost under the outlines, as one was in a stage of each of these keys" {
+  for row in key_for(each(6846, 7283, 13125), 3).rows { check_row(row) }
+}
+
+test "even on the longest chain, outlines can't fill two strips that make a tenth of a face" {
+  // Twelve cubes reach farthest in five arms that go 3, 2, 2, 2 and 2 steps along a staircase.
+  diagonal = Vector { x: 8.0, y: 5.0, z: 1.0 }.length()
+  scale = min(column(0).width, column(0).height) / diagonal
+  expect outline_width / scale <= 0.04
+}

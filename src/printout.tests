@@ -6,7 +6,7 @@ pub data Color { red: Int, green: Int, blue: Int }
 pub data Patch { corners: List<Vector>, color: Color }
 
 // The patches are in the order in which they're painted.
-pub data Figure { patches: List<Patch> }
+pub data Figure { patches: List<Patch>, outline_width: F64 }
 
 pub data Label { at: Vector, words: Text }
 pub data Line { points: List<Vector>, color: Color }
@@ -114,7 +114,7 @@ const label_pattern =
 const line_pattern = `<polyline points="*" fill="none" stroke="#*" stroke-width="*"/>`
 
 // Each of these reads from just after its group's opening tag, to the end of the group.
-fn read_figure(edit lines: Deque<Str>) -> Figure {
+fn read_figure(outline_width: F64, edit lines: Deque<Str>) -> Figure {
   var patches = List<Patch>()
   while lines.pop_front() is some(line) and line != "</g>" {
     some([points, fill]) =
@@ -122,14 +122,14 @@ fn read_figure(edit lines: Deque<Str>) -> Figure {
     patches.push(Patch { corners: read_points(points), color: read_color(fill) })
   }
 
-  Figure { patches }
+  Figure { patches, outline_width }
 }
 
 fn read_row(top: F64, edit lines: Deque<Str>) -> Row {
   var row = Row { top }
   while lines.pop_front() is some(line) and line != "</g>" {
-    if line == `<g class="figure" stroke="#1f2933">` {
-      row.figures.push(read_figure(edit lines))
+    if fields(line, `<g class="figure" stroke="#1f2933" stroke-width="*">`) is some([width]) {
+      row.figures.push(read_figure(number(width), edit lines))
       continue
     }
 

@@ -20,6 +20,7 @@ pub fn write(quiz: Quiz, add: fn([u8]) fails io.Error) {
 }
 
 const column_width = 152.0
+const outline_width = 1.0
 
 // The reference is in column 0, and the choices follow it.
 fn column(index: Int) -> Box {
@@ -52,12 +53,12 @@ fn lay_out(grade: Grade, reference: Picture, choices: List<Picture>) -> Html {
   divider = page.left + column_width
   var parts: List<Html> = [
     svg.text(page.right, 22.0, grade_font, grade.title),
-    figure.draw(reference, column(0), scale, _ => figure.amber),
+    figure.draw(reference, column(0), scale, outline_width, _ => figure.amber),
     svg.line([svg.point(divider, 32.0), svg.point(divider, 190.0)], svg.rule_color, 1.0),
   ]
   for i, choice in choices {
     box = column(i + 1)
-    parts.push(figure.draw(choice, box, scale, _ => figure.blue))
+    parts.push(figure.draw(choice, box, scale, outline_width, _ => figure.blue))
     parts.push(bubble(box.center_x(), quiz.letters[i]))
   }
 

@@ -13,6 +13,7 @@ test "nothing but its shape marks the answer out" (seed: u64) {
   for row in rows {
     expect row.figures[0].patches.all(patch => patch.color.hue() == :amber)
     for choice in row.figures[1..] {
+      expect choice.outline_width == row.figures[0].outline_width
       expect choice.patches.all(patch => patch.color.hue() == :blue)
     }
   }
