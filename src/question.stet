@@ -134,6 +134,7 @@ fn turned_view(
     seen = view.of(shape, end) else continue
     if seen.is_clear()
         and not has_shortcut(shape, start, end)
+        and not others.any(other => looks_alike(other.view, seen))
         and views_on_the_way(shape, start, axis, degrees) is not none {
       return Turned { axis, view: seen }
     }
@@ -158,6 +159,13 @@ fn has_shortcut(shape: Shape, start: Pose, end: Pose) -> Bool {
     symmetry => symmetry != grid.no_rotation
       and start.degrees_to(end.after(symmetry)) < start.degrees_to(end)
   )
+}
+
+// Two poses that are far apart can still give a symmetric shape nearly the same picture.
+fn looks_alike(a: View, b: View) -> Bool {
+  a.shape == b.shape
+    and a.shape.symmetries()
+      .any(symmetry => a.pose.degrees_to(b.pose.after(symmetry)) < least_spread)
 }
 
 pub fn degrees_after(step: Int, whole_turn: Degrees) -> F64 {

@@ -2,9 +2,9 @@ import ./examinee { Chain, read_chain, read_scale }
 import ./inspector { inspect }
 import ./printout { Page, Row, read_page }
 
-fn sheet_for(seed: u64, count: quiz.Count) -> Page {
+fn sheet_for(seed: u64, count: quiz.Count, grade: Grade? = none) -> Page {
   var drawn = List<u8>()
-  write(Quiz { seed, count, grade: none }, bytes => drawn.extend(bytes))
+  write(Quiz { seed, count, grade }, bytes => drawn.extend(bytes))
   read_page(drawn.utf8() else panic("SVG is text"))
 }
 
@@ -36,6 +36,12 @@ fn check_pictures(row: Row) {
     expect_no_false_joint(chain)
   }
 
+  // Two choices of one shape are 30 degrees apart, whichever way around they're compared.
+  choices = row.figures[1..].map(figure => read_chain(figure))
+  for i, choice in choices {
+    expect choices[..i].all(other => (choice.turn_to(other) else 180.0) > 29.5)
+  }
+
   upward = read_chain(row.figures[0])
     .frame()
     .map(axis => axis.times(if axis.y < 0.0 { -1.0 } else { 1.0 }))
@@ -58,4 +64,8 @@ fn expect_no_false_joint(chain: Chain) {
 test "a row's pictures are true, clear and to one scale, and the first is upright" (seed: u64) {
   set_time_limit(120s)
   for row in sheet_for(seed, 3).rows { check_pictures(row) }
+}
+
+test "two mirror images of a symmetric shape don't look alike, as they did on these sheets" {
+  check_pictures(sheet_for(each(1945, 5005, 15659), 1, :hard).rows[0])
 }
