@@ -1,7 +1,7 @@
 // These tests run the real main on a simulated machine.
 import server/scenarios { CommandResult, read_file, run_command }
 import ./examinee { read_chain }
-import ./printout { Row, read_page }
+import ./printout { Page, Row, read_page }
 
 fn with_tool(scene: fn()) { scenarios.run(main, autostart: false, scene) }
 
@@ -100,10 +100,27 @@ fn check_turn(asked: Row, answered: Row, measured: F64) -> Int {
   degrees
 }
 
+// No picture is cut off by the edge of the page, or runs into another picture or into any words.
+fn check_layout(page: Page) {
+  for i, row in page.rows {
+    height = (page.rows.get(i + 1)?.top else page.height) - row.top
+    expect row.top > 0.0 and row.labels.all(label => -height < label.at.y < 0.0)
+    var used = 0.0
+    for figure in row.figures {
+      bounds = figure.bounds()
+      expect used + 10.0 < bounds.left and bounds.right < page.width
+      expect -height < bounds.bottom and bounds.top < 0.0
+      expect row.labels.all(label => label.at.y > bounds.top or label.at.y + 15.0 < bounds.bottom)
+      used = bounds.right
+    }
+  }
+}
+
 fn check_quiz(options: Str, count: Int) {
   with_tool(() => {
-    asked = read_page(output_of("sheet -n {count} {options}")).rows
-    answered = read_page(output_of("key -n {count} {options}")).rows
+    pages = ["sheet", "key"].map(command => read_page(output_of("{command} -n {count} {options}")))
+    for page in pages { check_layout(page) }
+    (asked, answered) = (pages[0].rows, pages[1].rows)
     expect asked.size == count and answered.size == count
     for i in 0..count {
       expect asked[i].says("{i + 1}") and answered[i].says("{i + 1}")
@@ -125,4 +142,14 @@ test "they agree on a long quiz, in which some shapes equal their mirror images"
   }
 
   check_quiz("--seed 1", 30)
+}
+
+test "they agree when every question has the grade that was asked for" with scenarios {
+  (name, title) = each(("easy", "Easy"), ("medium", "Medium"), ("hard", "Hard"))
+  check_quiz("--seed 2 --grade {name}", 3)
+  with_tool(() => {
+    expect read_page(output_of("sheet -s 2 -n 3 -g {name}")).rows.all(row => row.says(title))
+    expect output_of("key -s 2 -n 3 -g {name}")
+      .contains("turned sheet --seed 2 --questions 3 --grade {name}<")
+  })
 }
