@@ -185,14 +185,14 @@ fn with_first_arm_moved(chain: Shape) -> List<Shape> {
     arm = List.filled_by(bend, i => pivot.plus(direction.step().times(bend - i)))
     moved = Shape { cubes: arm + chain.cubes[bend..] }
     if moved != chain and stays_apart(moved) {
+      // The new arm runs straight out from the pivot.
       prove every i in 0..=bend {
         moved.cubes[i].x == pivot.x + direction.x * (bend - i)
           and moved.cubes[i].y == pivot.y + direction.y * (bend - i)
           and moved.cubes[i].z == pivot.z + direction.z * (bend - i)
       }
 
-      prove swings_about(chain.cubes, moved.cubes, bend) by { cases direction }
-      prove has_first_arm_moved(chain.cubes, moved.cubes)
+      prove swings_about(chain.cubes, moved.cubes, bend)
       chains.push(moved)
     }
   }

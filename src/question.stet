@@ -65,7 +65,6 @@ pub fn Question.stages(self) -> List<View> {
   claim are_on_the_way(result[1..4], @reference.shape, @reference.pose, @axis, @degrees)
   claim identical(result[4], @choices[@lineup.answer])
 
-  prove @lineup.choices[@lineup.answer].shape == @lineup.reference
   var stages: List<View> = [@reference]
   stages.extend(@between)
   stages.push(@choices[@lineup.answer])

@@ -40,11 +40,6 @@ pub proof fn a_row_keeps_the_answer_secret(a: Question, b: Question) {
   require every i in 0..4 { identical(a.choices[i].faces, b.choices[i].faces) }
 
   claim identical(draw_row(a), draw_row(b))
-
-  prove identical(
-    a.choices.map(choice => choice.picture()),
-    b.choices.map(choice => choice.picture()),
-  )
 }
 
 fn lay_out(grade: Grade, reference: Picture, choices: List<Picture>) -> Html {

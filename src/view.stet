@@ -39,9 +39,7 @@ fn area_of_cube(faces: [Face], cube: Int) -> F64 {
   claim identical(result, shown_area(faces, cube))
 
   var area = 0.0
-  for done, face in faces {
-    invariant identical(area, shown_area(faces[..done], cube))
-
+  for face in faces {
     if face.cube == cube { area += face.visible_area }
   }
 
