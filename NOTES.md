@@ -12,20 +12,24 @@
    one that the key names.
 2. Each wrong choice is the reference's mirror image, or the reference with one arm moved.
 3. A shape that equals its own mirror image never gets a mirrored decoy.
-4. I can see part of every cube in every picture, and never a face that should be hidden.
+4. I can see part of every cube in every picture, and not just its outline. I never see a face that
+   should be hidden.
 5. A question's grade goes by the smallest turn that takes the reference to the answer.
-6. The key starts at the reference as I saw it, and ends at the answer as I saw it.
+6. The key starts at the reference as I saw it, and ends at the answer as I saw it. Its arrow and
+   its captions describe the turn that its stages show.
+7. Nothing on the sheet but the shapes tells me which choice is right.
 
 ## Other rules
 - A chain has 9 to 12 cubes in four or five arms, and doesn't touch itself, even at a corner.
 - A shape that differs from its mirror image gets one or two mirrored decoys. Decoys with a moved arm
   all differ from each other.
 - The reference is upright, and seen from a little above. All four choices are turned from it by the
-  same amount, about different axes, and are at least 30° from each other.
+  same amount, about different axes, and are at least 30° from each other. For two mirror images of a
+  symmetric shape, that holds whichever way around they're compared.
 - Every turn goes into the page's depth, so turning the paper doesn't solve a question.
 - On the sheet, no side of a cube is nearly edge on, each cube shows at least 0.35 of a face's area,
   arms hide at most one face's area of each other, and no two cubes line up so as to look joined.
 - All the pictures in a row have the same scale.
 - The key shows the turn in four equal steps beside its axis, colors one end arm red, and says what
-  each decoy is.
+  each decoy is. Its outlines are half as wide as the sheet's.
 - Without `--grade`, the first third of the questions are easy, the next medium and the last hard.

@@ -23,22 +23,45 @@ foot of the sheet has the command for its key. A key needs all the same options 
 It exits with 2 for a wrong option, and with 1 if it can't save the file.
 
 ## What's proved
+The proofs are about shapes, poses and which of them each drawing is given. They stop before a
+view's faces are worked out, and before any SVG is written.
+
+- Every reference is an unbroken chain of 9 to 12 cubes that doesn't touch itself.
 - Exactly one of the four shapes matches the reference under the 24 rotations of a cube, and it's
   the one that's recorded as the answer.
-- A shape that equals its own mirror image never gets a mirrored decoy. A decoy that's recorded as a
-  mirror image is one, and a decoy that's recorded as having an arm moved isn't.
-- A question's views are of those shapes, in order. The key's stages begin with the reference's view
-  and end with the answer's.
+- Each of the others is what it's recorded as. It's either the reference's mirror image, or the
+  reference with one end arm swung about its bend, and all its other cubes left in place. A moved arm
+  is straight and square to the next, doesn't touch the rest, and never makes the mirror image.
+- A shape that equals its own mirror image never gets a mirrored decoy.
+- A question's views are of those shapes, in order. The answer's pose is the reference's, turned by
+  the recorded turn. The key's five stages are the reference's view, that shape after a quarter,
+  a half and three quarters of the turn, and the answer's view. The arithmetic of a turn is only
+  tested.
 - The recorded turn has the grade that was asked for, and a larger turn never has an easier grade.
+- A row of the sheet is drawn from the grade and the faces of its five pictures alone, so it can't
+  depend on which choice is recorded as the answer.
 
 ## What's checked on every view
-Each cube has to show at least a tenth of a face's area, on the sheet and in the key's stages, or the
-view is rejected. Measuring that area is only tested.
+A view that fails these checks is rejected. It's proved that no question has a view that skipped
+them, and the claims spell out the limits on areas and edge-on sides. Measuring the areas and finding
+cubes that line up are only tested.
+
+- On the sheet and in the key, each cube shows at least a tenth of a face's area.
+- On the sheet, each cube shows at least 0.35 of a face, arms hide at most one face's area of each
+  other, no side is nearly edge on, and no two cubes line up so as to look joined.
 
 ## What's only tested
 - Hidden faces and visible areas, against a ray tracer.
-- That a moved-arm decoy differs by just one end arm, and that the recorded turn is the smallest that
-  takes the reference to the answer.
-- The SVG itself. A test rebuilds each shape from the sheet's polygons alone, solves the question,
-  measures the turn, and compares what it finds with the key.
+- That a chain has four or five arms, that moved decoys differ from each other, that all four choices
+  are turned as far, and that the recorded turn is the smallest that leads to the answer.
+- That each letter is the answer about as often, and that two sample seeds keep their answers.
 - That the search for a question ends. It takes about a hundredth of a second.
+- The SVG, by tests that see only what's printed. They read it themselves, and no browser draws it.
+  - They rebuild each shape from its polygons, solve the question, measure the turn, and compare what
+    they find with the key, going by the letter under each choice.
+  - They read the axis and the direction from the key's arrow, turn the first stage by each caption,
+    and expect the stage that's drawn, with the same end arm red and nothing else.
+  - In every picture, each polygon is a face of the shape, nearer faces cover farther ones, the limits
+    above hold, and some of each cube's color is left between the outlines.
+  - The four choices are all blue, and two of one shape are at least 30° apart. The reference is
+    upright. A row's pictures have one scale, and don't run into each other or off the page.
