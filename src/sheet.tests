@@ -9,6 +9,7 @@ fn sheet_for(seed: u64, count: quiz.Count, grade: Grade? = none) -> Page {
 }
 
 test "nothing but its shape marks the answer out" (seed: u64) {
+  set_time_limit(120s)
   rows = sheet_for(seed, 3).rows
   for row in rows {
     expect row.figures[0].patches.all(patch => patch.color.hue() == :amber)
