@@ -96,10 +96,14 @@ fn Chain.moves(self) -> List<Move> {
   )
 }
 
+// The ways to walk the other chain by this one's directions. A symmetric chain has two.
+fn Chain.walks_along(self, other: Chain) -> List<Chain> {
+  other.from_each_end().filter(walked => walked.moves() == @moves())
+}
+
 // The smallest turn that takes this chain to the other, in degrees, if there is one.
 pub fn Chain.turn_to(self, other: Chain) -> F64? {
-  alike = other.from_each_end().filter(walked => walked.moves() == @moves())
-  alike
+  @walks_along(other)
     .map(walked => {
       trace = [0, 1, 2].sum(i => @frame()[i].dot(walked.frame()[i]))
       var axis = Vector { x: 0.0, y: 0.0, z: 0.0 }
@@ -107,6 +111,23 @@ pub fn Chain.turn_to(self, other: Chain) -> F64? {
       axis.dot(axis).sqrt().atan2(trace - 1.0).to_degrees()
     })
     .min_by(degrees => degrees)
+}
+
+// The same, for someone who may turn the paper first. It's 0 if that alone makes the two match.
+pub fn Chain.tilt_to(self, other: Chain) -> F64? {
+  @walks_along(other)
+    .map(walked => {
+      mine = @toward_viewer()
+      theirs = walked.toward_viewer()
+      mine.cross(theirs).length().atan2(mine.dot(theirs)).to_degrees()
+    })
+    .min_by(degrees => degrees)
+}
+
+// The line of sight, in terms of the chain's own frame.
+fn Chain.toward_viewer(self) -> Vector {
+  frame = @frame()
+  Vector { x: frame[0].z, y: frame[1].z, z: frame[2].z }
 }
 
 pub fn Chain.in_a_mirror(self) -> Chain {

@@ -70,3 +70,16 @@ test "a row's pictures are true, clear and to one scale, and the first is uprigh
 test "two mirror images of a symmetric shape don't look alike, as they did on these sheets" {
   check_pictures(sheet_for(each(1945, 5005, 15659), 1, :hard).rows[0])
 }
+
+// The limit is 25 degrees, less what the SVG's rounding can take off it.
+fn expect_a_turn_into_the_page(row: Row) {
+  reference = read_chain(row.figures[0])
+  [tilt] = row.figures[1..].filter_map(figure => reference.tilt_to(read_chain(figure)))
+    else panic("one choice is the reference")
+  expect tilt > 24.5
+}
+
+test "turning the paper doesn't solve a symmetric shape, as it did on these sheets" {
+  (seed, number) = each((1063, 1), (6396, 3), (4477, 4))
+  expect_a_turn_into_the_page(sheet_for(u64(seed), 5).rows[number - 1])
+}
