@@ -2,7 +2,7 @@
 import random { Rng }
 import ./chain
 import ./grade { Degrees, Grade }
-import ./grid
+import ./grid { Rotation }
 import ./lineup { Lineup }
 import ./shape { Shape }
 import ./space { Pose, Turn, Vector }
@@ -36,6 +36,17 @@ pub type Question {
   // The turn that the key states leads to the answer, by way of its quarters.
   claim is_turned(@choices[@lineup.answer], @reference.pose, @axis, F64(@degrees))
   claim are_on_the_way(@between, @reference.shape, @reference.pose, @axis, @degrees)
+  // Turning the paper doesn't make the reference look like the answer.
+  claim is_seen_from_another_side(@choices[@lineup.answer], @reference.pose)
+
+// This covers every pose that gives the same picture, since a symmetric shape has more than one.
+spec fn is_seen_from_another_side(seen: View, start: Pose) -> Bool {
+  every rotation: Rotation {
+    if seen.shape.turns_into(seen.shape, rotation) {
+      start.tilt_to(seen.pose.after(rotation)) >= 25.0
+    }
+  }
+}
 
 spec fn is_turned(seen: View, start: Pose, axis: Vector, degrees: F64) -> Bool {
   identical(seen.pose, start.turned(Turn { axis, degrees }))

@@ -1,3 +1,4 @@
+import ./examinee { Chain }
 import ./samples { walk }
 
 fn make_from(seed: u64, wanted: Grade) -> Question {
@@ -57,5 +58,40 @@ test "no choice is just the reference's picture, spun" (seed: u64, wanted: Grade
     end = choice.pose
     cosine = start.x.z * end.x.z + start.y.z * end.y.z + start.z.z * end.z.z
     expect cosine.acos().to_degrees() > 25.0
+  }
+}
+
+// Only about 1 reference in 30 is symmetric, so the tests that draw any question seldom meet one.
+fn make_symmetric(degrees: Degrees, edit rng: Rng) -> Question {
+  loop {
+    shape = chain.grow(edit rng)
+    if shape.symmetries().size == 1 { continue }
+    shapes = lineup.pick(shape, edit rng) else continue
+    if arrange(shapes, degrees, edit rng) is some(question) { return question }
+  }
+}
+
+// The examinee walks a chain from both ends, and so finds its symmetry without the program's help.
+fn as_a_chain(seen: View) -> Chain {
+  cubes = seen.shape.cubes
+  Chain {
+    steps: List.filled_by(cubes.size - 1, i => seen.pose.place(cubes[i + 1].minus(cubes[i]))),
+  }
+}
+
+// It's never turned by 180 degrees, since the other way around would be a smaller turn.
+test "a symmetric shape keeps the rules on turns, whichever way around it's compared" (seed: u64) {
+  set_time_limit(120s)
+  var rng = random.new(seed)
+  for degrees in 40..=160 by 20 {
+    question = make_symmetric(degrees, edit rng)
+    reference = as_a_chain(question.reference)
+    choices = question.choices.map(choice => as_a_chain(choice))
+    answer = choices[question.lineup.answer]
+    expect ((reference.turn_to(answer) else 0.0) - F64(degrees)).abs() < 1e-3
+    expect (reference.tilt_to(answer) else 0.0) > 24.999
+    for i, choice in choices {
+      expect choices[..i].all(other => (choice.turn_to(other) else 180.0) > 29.999)
+    }
   }
 }

@@ -76,3 +76,10 @@ pub fn Pose.degrees_to(self, other: Pose) -> F64 {
   // Rounding can take the cosine just outside its range.
   cosine.clamp(-1.0, 1.0).acos().to_degrees()
 }
+
+// What's left of that turn for someone who may turn the paper first. It's the angle between the two
+// lines of sight, as the shape has them.
+pub fn Pose.tilt_to(self, other: Pose) -> F64 {
+  cosine = @x.z * other.x.z + @y.z * other.y.z + @z.z * other.z.z
+  cosine.clamp(-1.0, 1.0).acos().to_degrees()
+}
