@@ -17,6 +17,9 @@ const tries_for_each_view = 200
 // Choices are at least this many degrees apart, so that two mirror images don't look alike.
 const least_spread = 30.0
 
+// However the paper is turned, at least this many degrees of a turn are left to do in the head.
+const least_tilt = 25.0
+
 pub type Question {
   pub readonly lineup: Lineup,
   pub readonly reference: View,
@@ -106,6 +109,9 @@ fn arrange(shapes: Lineup, degrees: Degrees, edit rng: Rng) -> Question? {
     turned.push(try turned_view(choice.shape, reference.pose, degrees, turned, edit rng))
   }
 
+  // Only the answer could be matched by turning the paper.
+  if not goes_into_the_page(turned[shapes.answer].view, reference.pose) { return none }
+
   axis = turned[shapes.answer].axis
   between = try views_on_the_way(shapes.reference, reference.pose, axis, degrees)
   choices = turned.map(choice => choice.view)
@@ -169,6 +175,13 @@ fn has_shortcut(shape: Shape, start: Pose, end: Pose) -> Bool {
     symmetry => symmetry != grid.no_rotation
       and start.degrees_to(end.after(symmetry)) < start.degrees_to(end)
   )
+}
+
+// No axis is near the line of sight, but a symmetric shape's other pose may still be a mere spin.
+fn goes_into_the_page(seen: View, start: Pose) -> Bool {
+  claim result == is_seen_from_another_side(seen, start)
+
+  seen.shape.symmetries().all(symmetry => start.tilt_to(seen.pose.after(symmetry)) >= least_tilt)
 }
 
 // Two poses that are far apart can still give a symmetric shape nearly the same picture.

@@ -74,6 +74,12 @@ pub fn Shape.matches(self, other: Shape) -> Bool {
 
 // The rotations that leave this shape as it is. Not turning at all is one of them.
 pub fn Shape.symmetries(self) -> List<Rotation> {
+  claim every rotation: Rotation { result.has(rotation) == @turns_into(self, rotation) }
+
+  prove every rotation: Rotation { grid.rotations.has(rotation) } by {
+    grid.every_rotation_is_listed(rotation)
+  }
+
   grid.rotations.filter(rotation => @turns_into(self, rotation))
 }
 
