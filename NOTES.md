@@ -6,6 +6,17 @@
 - Does "any view" include the stages in the key? Here it does.
 - Which arm may move? Here it's one of the two end arms, which swings about its bend. Moving an
   inner arm would carry the arms beyond it along.
+- May the four choices give the answer away among themselves? Here every decoy is made from the
+  answer, so comparing their shapes finds it 92% of the time without the reference. And in 1 question
+  in 20, two mirror images are nearly one picture, spun, which rules both out (`sheet -s 28`,
+  question 2). Decoys in mirrored pairs would stop that, but some would be both mirrored and moved.
+- How much of a cube must a stage of the key show? Here a tenth of a face, which in 1 question in
+  1,000 is a strip under 0.2 mm wide (`key -s 10936`, question 5). Asking for more would change the
+  questions of existing seeds.
+- Should one seed give unrelated questions at each grade? Here it doesn't: with the same `--seed`,
+  a medium and a hard sheet have the same answer about 85% of the time.
+- Should a sheet fit US Letter paper too? Here it's A4, and on Letter the fifth question runs onto a
+  second page.
 
 ## Rules that must always hold
 1. Exactly one of my four choices is the reference, under the 24 rotations of a cube, and it's the
@@ -26,7 +37,8 @@
 - The reference is upright, and seen from a little above. All four choices are turned from it by the
   same amount, about different axes, and are at least 30° from each other. For two mirror images of a
   symmetric shape, that holds whichever way around they're compared.
-- Every turn goes into the page's depth, so turning the paper doesn't solve a question.
+- Every turn goes into the page's depth, so turning the paper doesn't solve a question. At least 25°
+  are left to do, whichever way around a symmetric shape is compared.
 - On the sheet, no side of a cube is nearly edge on, each cube shows at least 0.35 of a face's area,
   arms hide at most one face's area of each other, and no two cubes line up so as to look joined.
 - All the pictures in a row have the same scale.

@@ -38,22 +38,26 @@ view's faces are worked out, and before any SVG is written.
   a half and three quarters of the turn, and the answer's view. The arithmetic of a turn is only
   tested.
 - The recorded turn has the grade that was asked for, and a larger turn never has an easier grade.
+  Where each grade begins, and which one is asked for in each row, are only tested.
 - A row of the sheet is drawn from the grade and the faces of its five pictures alone, so it can't
   depend on which choice is recorded as the answer.
 
 ## What's checked on every view
 A view that fails these checks is rejected. It's proved that no question has a view that skipped
-them, and the claims spell out the limits on areas and edge-on sides. Measuring the areas and finding
-cubes that line up are only tested.
+them, and the claims spell out the limits on areas, edge-on sides and angles. Measuring the areas and
+angles, and finding cubes that line up, are only tested.
 
 - On the sheet and in the key, each cube shows at least a tenth of a face's area.
 - On the sheet, each cube shows at least 0.35 of a face, arms hide at most one face's area of each
   other, no side is nearly edge on, and no two cubes line up so as to look joined.
+- However the paper is turned, the answer is at least 25° from the reference, even if the shape is
+  symmetric.
 
 ## What's only tested
 - Hidden faces and visible areas, against a ray tracer.
 - That a chain has four or five arms, that moved decoys differ from each other, that all four choices
-  are turned as far, and that the recorded turn is the smallest that leads to the answer.
+  are turned as far, and that the recorded turn is the smallest that leads to the answer. One
+  test of the turns draws only symmetric shapes, since they're rare.
 - That each letter is the answer about as often, and that two sample seeds keep their answers.
 - That the search for a question ends. It takes about a hundredth of a second.
 - The SVG, by tests that see only what's printed. They read it themselves, and no browser draws it.
