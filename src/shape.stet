@@ -76,10 +76,6 @@ pub fn Shape.matches(self, other: Shape) -> Bool {
 pub fn Shape.symmetries(self) -> List<Rotation> {
   claim every rotation: Rotation { result.has(rotation) == @turns_into(self, rotation) }
 
-  prove every rotation: Rotation { grid.rotations.has(rotation) } by {
-    grid.every_rotation_is_listed(rotation)
-  }
-
   grid.rotations.filter(rotation => @turns_into(self, rotation))
 }
 
