@@ -83,3 +83,15 @@ test "turning the paper doesn't solve a symmetric shape, as it did on these shee
   (seed, number) = each((1063, 1), (6396, 3), (4477, 4))
   expect_a_turn_into_the_page(sheet_for(u64(seed), 5).rows[number - 1])
 }
+
+// Only two mirror images are ever one shape. The limit is the same as the answer's.
+fn expect_no_choice_is_another_spun(row: Row) {
+  choices = row.figures[1..].map(figure => read_chain(figure))
+  for i, choice in choices {
+    expect choices[..i].all(other => (choice.tilt_to(other) else 180.0) > 24.5)
+  }
+}
+
+test "turning the paper doesn't make one mirror image into the other, as it did on this sheet" {
+  for row in sheet_for(28, 5).rows { expect_no_choice_is_another_spun(row) }
+}
