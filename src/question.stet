@@ -41,6 +41,14 @@ pub type Question {
   claim are_on_the_way(@between, @reference.shape, @reference.pose, @axis, @degrees)
   // Turning the paper doesn't make the reference look like the answer.
   claim is_seen_from_another_side(@choices[@lineup.answer], @reference.pose)
+  // Nor does it make one mirrored decoy look like another.
+  claim every j in 0..4 {
+    every i in 0..j {
+      if @lineup.choices[i].kind == :mirrored and @lineup.choices[j].kind == :mirrored {
+        is_seen_from_another_side(@choices[j], @choices[i].pose)
+      }
+    }
+  }
 
 // This covers every pose that gives the same picture, since a symmetric shape has more than one.
 spec fn is_seen_from_another_side(seen: View, start: Pose) -> Bool {

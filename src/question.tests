@@ -92,6 +92,7 @@ test "a symmetric shape keeps the rules on turns, whichever way around it's comp
     expect (reference.tilt_to(answer) else 0.0) > 24.999
     for i, choice in choices {
       expect choices[..i].all(other => (choice.turn_to(other) else 180.0) > 29.999)
+      expect choices[..i].all(other => (choice.tilt_to(other) else 180.0) > 24.999)
     }
   }
 }

@@ -37,10 +37,12 @@ fn check_pictures(row: Row) {
     expect_no_false_joint(chain)
   }
 
-  // Two choices of one shape are 30 degrees apart, whichever way around they're compared.
+  // Two choices of one shape are 30 degrees apart, and 25 however the paper is turned, whichever
+  // way around they're compared.
   choices = row.figures[1..].map(figure => read_chain(figure))
   for i, choice in choices {
     expect choices[..i].all(other => (choice.turn_to(other) else 180.0) > 29.5)
+    expect choices[..i].all(other => (choice.tilt_to(other) else 180.0) > 24.5)
   }
 
   upward = read_chain(row.figures[0])
@@ -84,14 +86,6 @@ test "turning the paper doesn't solve a symmetric shape, as it did on these shee
   expect_a_turn_into_the_page(sheet_for(u64(seed), 5).rows[number - 1])
 }
 
-// Only two mirror images are ever one shape. The limit is the same as the answer's.
-fn expect_no_choice_is_another_spun(row: Row) {
-  choices = row.figures[1..].map(figure => read_chain(figure))
-  for i, choice in choices {
-    expect choices[..i].all(other => (choice.tilt_to(other) else 180.0) > 24.5)
-  }
-}
-
 test "turning the paper doesn't make one mirror image into the other, as it did on this sheet" {
-  for row in sheet_for(28, 5).rows { expect_no_choice_is_another_spun(row) }
+  for row in sheet_for(28, 5).rows { check_pictures(row) }
 }

@@ -23,6 +23,15 @@ for letter in A B C D; do
   test "$count" -lt 100
 done
 
+# One mirrored decoy and two are both common at every grade, though two are harder to place.
+for grade in easy medium hard; do
+  "$PROGRAM" key --seed 1 --questions 200 --grade "$grade" > key.svg
+  some=$(grep -c 'mirror image' key.svg)
+  two=$(grep -c 'mirror image.*mirror image' key.svg)
+  test "$two" -gt 50
+  test "$((some - two))" -gt 50
+done
+
 # The longest sheet would take years, but its rows are printed as they're made.
 "$PROGRAM" sheet --seed 18446744073709551615 --questions 4294967295 | head -n 2000 > start.svg
 grep -q 'viewBox="0 0 840 876173328348"' start.svg
