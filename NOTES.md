@@ -7,9 +7,7 @@
 - Which arm may move? Here it's one of the two end arms, which swings about its bend. Moving an
   inner arm would carry the arms beyond it along.
 - May the four choices give the answer away among themselves? Here every decoy is made from the
-  answer, so comparing their shapes finds it 92% of the time without the reference. And in 1 question
-  in 20, two mirror images are nearly one picture, spun, which rules both out (`sheet -s 28`,
-  question 2). Decoys in mirrored pairs would stop that, but some would be both mirrored and moved.
+  answer, so comparing their shapes finds it 92% of the time without the reference.
 - How much of a cube must a stage of the key show? Here a tenth of a face, which in 1 question in
   1,000 is a strip under 0.2 mm wide (`key -s 10936`, question 5). Asking for more would change the
   questions of existing seeds.
@@ -29,11 +27,13 @@
 6. The key starts at the reference as I saw it, and ends at the answer as I saw it. Its arrow and
    its captions describe the turn that its stages show.
 7. Nothing on the sheet but the shapes tells me which choice is right.
+8. Turning the paper never makes one mirrored decoy into the other. At least 25° are left between
+   them, whichever way around a symmetric shape is compared.
 
 ## Other rules
 - A chain has 9 to 12 cubes in four or five arms, and doesn't touch itself, even at a corner.
-- A shape that differs from its mirror image gets one or two mirrored decoys. Decoys with a moved arm
-  all differ from each other.
+- A shape that differs from its mirror image gets one or two mirrored decoys, and both are common at
+  every grade. Decoys with a moved arm all differ from each other.
 - The reference is upright, and seen from a little above. All four choices are turned from it by the
   same amount, about different axes, and are at least 30° from each other. For two mirror images of a
   symmetric shape, that holds whichever way around they're compared.

@@ -50,8 +50,8 @@ angles, and finding cubes that line up, are only tested.
 - On the sheet and in the key, each cube shows at least a tenth of a face's area.
 - On the sheet, each cube shows at least 0.35 of a face, arms hide at most one face's area of each
   other, no side is nearly edge on, and no two cubes line up so as to look joined.
-- However the paper is turned, the answer is at least 25° from the reference, even if the shape is
-  symmetric.
+- However the paper is turned, the answer is at least 25° from the reference, and two mirrored decoys
+  are at least 25° from each other, even if the shape is symmetric.
 
 ## What's only tested
 - Hidden faces and visible areas, against a ray tracer.

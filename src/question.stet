@@ -117,7 +117,7 @@ fn arrange(shapes: Lineup, degrees: Degrees, edit rng: Rng) -> Question? {
     turned.push(try turned_view(choice.shape, reference.pose, degrees, turned, edit rng))
   }
 
-  // Only the answer could be matched by turning the paper.
+  // Only the answer could be matched to the reference by turning the paper.
   if not goes_into_the_page(turned[shapes.answer].view, reference.pose) { return none }
 
   axis = turned[shapes.answer].axis
@@ -149,6 +149,11 @@ fn turned_view(
   }
 
   claim if result is some(turned) { is_turned(turned.view, start, turned.axis, F64(degrees)) }
+  claim if result is some(turned) {
+    every other in others {
+      if other.view.shape == shape { is_seen_from_another_side(turned.view, other.view.pose) }
+    }
+  }
 
   for _ in 0..tries_for_each_view {
     axis = random_axis(edit rng)
@@ -185,17 +190,21 @@ fn has_shortcut(shape: Shape, start: Pose, end: Pose) -> Bool {
   )
 }
 
-// No axis is near the line of sight, but a symmetric shape's other pose may still be a mere spin.
+// Whether turning the paper leaves enough of the turn from `start`, whichever way around a
+// symmetric shape is compared.
 fn goes_into_the_page(seen: View, start: Pose) -> Bool {
   claim result == is_seen_from_another_side(seen, start)
 
   seen.shape.symmetries().all(symmetry => start.tilt_to(seen.pose.after(symmetry)) >= least_tilt)
 }
 
-// Two poses that are far apart can still give a symmetric shape nearly the same picture.
+// Two poses that are far apart can still give nearly the same picture, if the paper is turned or
+// the shape is symmetric.
 fn looks_alike(a: View, b: View) -> Bool {
-  a.shape == b.shape
-    and a.shape.symmetries()
+  if a.shape != b.shape { return false }
+
+  not goes_into_the_page(b, a.pose)
+    or a.shape.symmetries()
       .any(symmetry => a.pose.degrees_to(b.pose.after(symmetry)) < least_spread)
 }
 
