@@ -109,6 +109,15 @@ test "no cube is lost under the outlines, as one was in a stage of each of these
   for row in key_for(each(6846, 7283, 13125), 3).rows { check_row(row) }
 }
 
+test "no cube is a hairline, as one was in a stage of each of these keys" {
+  (seed, count) = each((10936, 5), (6846, 3))
+  for row in key_for(u64(seed), u32(count)).rows {
+    for stage in inspect_stages(row) {
+      for cube in 0..=read_chain(row.figures[0]).steps.size { expect stage.area_of(cube) > 0.195 }
+    }
+  }
+}
+
 test "even on the longest chain, outlines can't fill two strips that make a tenth of a face" {
   // Twelve cubes reach farthest in five arms that go 3, 2, 2, 2 and 2 steps along a staircase.
   diagonal = Vector { x: 8.0, y: 5.0, z: 1.0 }.length()
