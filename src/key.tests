@@ -93,8 +93,8 @@ fn check_row(row: Row) {
       expect seen.color.hue() == if red.has(seen.cube) { :red } else { body }
     }
 
-    // The limit is a tenth of a face, less what the SVG's rounding can take off it.
-    for cube in 0..=chain.steps.size { expect stage.area_of(cube) > 0.095 }
+    // The limit is a fifth of a face, less what the SVG's rounding can take off it.
+    for cube in 0..=chain.steps.size { expect stage.area_of(cube) > 0.195 }
   }
 }
 
@@ -111,11 +111,7 @@ test "no cube is lost under the outlines, as one was in a stage of each of these
 
 test "no cube is a hairline, as one was in a stage of each of these keys" {
   (seed, count) = each((10936, 5), (6846, 3))
-  for row in key_for(u64(seed), u32(count)).rows {
-    for stage in inspect_stages(row) {
-      for cube in 0..=read_chain(row.figures[0]).steps.size { expect stage.area_of(cube) > 0.195 }
-    }
-  }
+  for row in key_for(u64(seed), u32(count)).rows { check_row(row) }
 }
 
 test "even on the longest chain, outlines can't fill two strips that make a tenth of a face" {

@@ -24,7 +24,7 @@ pub type View {
   // Painted in this order, each face covers what's behind it. Wholly hidden faces are left out.
   pub readonly faces: List<Face>,
 }
-  claim every cube in 0..@shape.cubes.size { shown_area(@faces, cube) >= 0.1 }
+  claim every cube in 0..@shape.cubes.size { shown_area(@faces, cube) >= 0.2 }
 
 pub fn View.picture(self) -> Picture { Picture { faces: @faces } }
 
