@@ -3,14 +3,10 @@
 ## Open questions about the spec
 - Is a choice turned only by one of the 24 rotations of a cube? Here those decide which shapes are
   the same, and the pictures are turned about any axis, since the spec asks for "new angles".
-- Does "any view" include the stages in the key? Here it does.
 - Which arm may move? Here it's one of the two end arms, which swings about its bend. Moving an
   inner arm would carry the arms beyond it along.
 - May the four choices give the answer away among themselves? Here every decoy is made from the
   answer, so comparing their shapes finds it 92% of the time without the reference.
-- How much of a cube must a stage of the key show? Here a tenth of a face, which in 1 question in
-  1,000 is a strip under 0.2 mm wide (`key -s 10936`, question 5). Asking for more would change the
-  questions of existing seeds.
 - Should one seed give unrelated questions at each grade? Here it doesn't: with the same `--seed`,
   a medium and a hard sheet have the same answer about 85% of the time.
 - Should a sheet fit US Letter paper too? Here it's A4, and on Letter the fifth question runs onto a
@@ -21,8 +17,8 @@
    one that the key names.
 2. Each wrong choice is the reference's mirror image, or the reference with one arm moved.
 3. A shape that equals its own mirror image never gets a mirrored decoy.
-4. I can see part of every cube in every picture, and not just its outline. I never see a face that
-   should be hidden.
+4. I can see at least a fifth of a face of every cube in every picture, including each stage of the
+   key, and not just its outline. I never see a face that should be hidden.
 5. A question's grade goes by the smallest turn that takes the reference to the answer.
 6. The key starts at the reference as I saw it, and ends at the answer as I saw it. Its arrow and
    its captions describe the turn that its stages show.

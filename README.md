@@ -47,7 +47,7 @@ A view that fails these checks is rejected. It's proved that no question has a v
 them, and the claims spell out the limits on areas, edge-on sides and angles. Measuring the areas and
 angles, and finding cubes that line up, are only tested.
 
-- On the sheet and in the key, each cube shows at least a tenth of a face's area.
+- On the sheet and in the key, each cube shows at least a fifth of a face's area.
 - On the sheet, each cube shows at least 0.35 of a face, arms hide at most one face's area of each
   other, no side is nearly edge on, and no two cubes line up so as to look joined.
 - However the paper is turned, the answer is at least 25° from the reference, and two mirrored decoys

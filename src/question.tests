@@ -43,11 +43,19 @@ test "no smaller turn takes a symmetric shape to its answer" {
   var rng = random.new(each(0..10))
   shape = walk("RRUUFFRR")
   expect shape.symmetries().size == 2
-  start = space.upright(30.0, 20.0)
-  turned = turned_view(shape, start, 140, [], edit rng) else panic("there's such a view")
-  for symmetry in shape.symmetries() {
-    expect start.degrees_to(turned.view.pose.after(symmetry)) > 139.999
+
+  // From some sides, no such turn shows enough of every cube in all its stages.
+  for yaw in 30..390 by 20 {
+    start = space.upright(F64(yaw), 20.0)
+    turned = turned_view(shape, start, 140, [], edit rng) else continue
+    for symmetry in shape.symmetries() {
+      expect start.degrees_to(turned.view.pose.after(symmetry)) > 139.999
+    }
+
+    return
   }
+
+  panic("there's such a view")
 }
 
 test "no choice is just the reference's picture, spun" (seed: u64, wanted: Grade) {

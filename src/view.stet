@@ -5,7 +5,7 @@ import ./shape { Shape }
 import ./space { Pose, Vector }
 
 // How much of each cube has to show, in faces. A sliver would be as bad as nothing.
-const least_area = 0.1
+const least_area = 0.2
 
 // The sheet asks for more than the key's stages do. Arms that cross each other are hard to follow.
 const least_clear_area = 0.35
