@@ -57,9 +57,19 @@ fn Polygon.without(self, cover: Polygon) -> List<Polygon> {
   pieces
 }
 
+fn Polygon.is_beyond_an_edge_of(self, other: Polygon) -> Bool {
+  any i, from in other.corners {
+    @corners.all(corner => side(from, other.corner_after(i), corner) <= 0.0)
+  }
+}
+
 // The area that none of `covers` hides. It's exactly 0 if they hide it all.
 pub fn Polygon.uncovered_area(self, covers: [Polygon]) -> F64 {
   var pieces: List<Polygon> = [self]
-  for cover in covers { pieces = pieces.flat_map(piece => piece.without(cover)) }
+  for cover in covers {
+    if @is_beyond_an_edge_of(cover) { continue }  // Most are, and this is quicker than cutting.
+    pieces = pieces.flat_map(piece => piece.without(cover))
+  }
+
   pieces.sum(piece => piece.area())
 }
