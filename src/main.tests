@@ -50,6 +50,16 @@ test "a seed keeps its answers from one build to the next" with scenarios {
   })
 }
 
+test "seed 1's medium sheet has none of the shapes on its hard one" with scenarios {
+  with_tool(() => {
+    [medium, hard] = ["medium", "hard"].map(grade => {
+      read_page(output_of("sheet -s 1 -g {grade}")).rows.map(row => read_chain(row.figures[0]))
+    }) else panic("there are two")
+
+    for shape in medium { expect hard.all(other => shape.turn_to(other) is none) }
+  })
+}
+
 test "a key needs the sheet's seed" with scenarios {
   with_tool(() => {
     ran = run_command("key")
