@@ -60,6 +60,14 @@ test "seed 1's medium sheet has none of the shapes on its hard one" with scenari
   })
 }
 
+test "with a grade, a longer quiz begins with a shorter one's questions" with scenarios {
+  options = "-s 3 -g {each(Grade.all).name}"
+  with_tool(() => {
+    longer = read_page(output_of("sheet -n 6 {options}")).rows
+    expect longer[..2] == read_page(output_of("sheet -n 2 {options}")).rows
+  })
+}
+
 test "a key needs the sheet's seed" with scenarios {
   with_tool(() => {
     ran = run_command("key")
