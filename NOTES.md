@@ -7,8 +7,6 @@
   inner arm would carry the arms beyond it along.
 - May the four choices give the answer away among themselves? Here every decoy is made from the
   answer, so comparing their shapes finds it 92% of the time without the reference.
-- Should one seed give unrelated questions at each grade? Here it doesn't: with the same `--seed`,
-  a medium and a hard sheet have the same answer about 85% of the time.
 - Should a sheet fit US Letter paper too? Here it's A4, and on Letter the fifth question runs onto a
   second page.
 
@@ -25,6 +23,8 @@
 7. Nothing on the sheet but the shapes tells me which choice is right.
 8. Turning the paper never makes one mirrored decoy into the other. At least 25° are left between
    them, whichever way around a symmetric shape is compared.
+9. Knowing a seed's answers at one grade tells me nothing about its answers at another. Easy, medium,
+   hard and no `--grade` all give unrelated questions.
 
 ## Other rules
 - A chain has 9 to 12 cubes in four or five arms, and doesn't touch itself, even at a corner.
@@ -41,3 +41,5 @@
 - The key shows the turn in four equal steps beside its axis, colors one end arm red, and says what
   each decoy is. Its outlines are half as wide as the sheet's.
 - Without `--grade`, the first third of the questions are easy, the next medium and the last hard.
+  If another `--questions` moves a question to another grade, it's an unrelated question.
+- With `--grade`, a longer quiz begins with a shorter one's questions.

@@ -12,7 +12,8 @@ Build it with `stet release -o out/turned`, and then:
 
 Open the files in a browser to view or print them. More than five questions make one taller page,
 so to print more, make several sheets. Without `--seed` you get new questions each time, and the
-foot of the sheet has the command for its key. A key needs all the same options as its sheet.
+foot of the sheet has the command for its key. A key needs all the same options as its sheet, and
+has to come from the same version of the program. One seed gives unrelated questions at each grade.
 
 | Grade | The answer is turned by |
 |-|-|

@@ -13,21 +13,27 @@ pub const letters: List<Text> = ["A", "B", "C", "D"]
 
 // Questions are numbered from 1.
 pub fn Quiz.question(self, number: Int) -> Question {
+  claim result.grade() == @grade_of(number)
+
   var rng = random.stream(@seed, @stream_of(number))
   question.make(@grade_of(number), edit rng)
 }
 
 fn Quiz.grade_of(self, number: Int) -> Grade { @grade else rising_grade(number, @count) }
 
-// Which of the seed's streams of random numbers makes this question.
-fn Quiz.stream_of(self, number: Int) -> Int { number }
+// Which of the seed's streams of random numbers makes this question. Each number has one for each
+// grade when it's asked for, and another for each grade in a quiz that rises.
+fn Quiz.stream_of(self, number: Int) -> Int {
+  rises = if @grade is none { 1 } else { 0 }
+  (2 * number + rises) * Grade.all.size + Int(@grade_of(number))
+}
 
 // Questions that are made from one stream tend to have the same shape and the same answer.
 pub proof fn grades_never_share_a_stream(a: Quiz, in_a: Count, b: Quiz, in_b: Count) {
   require in_a <= a.count and in_b <= b.count
 
   claim if a.stream_of(in_a) == b.stream_of(in_b) {
-    in_a == in_b and a.grade == b.grade and a.question(in_a).grade() == b.question(in_b).grade()
+    in_a == in_b and a.grade == b.grade and a.grade_of(in_a) == b.grade_of(in_b)
   }
 }
 
