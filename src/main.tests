@@ -20,6 +20,13 @@ test "a sheet is an A4 page of five questions that rise from easy to hard" with 
   })
 }
 
+test "five questions are 210 mm wide and 275 mm high, which fits A4 and Letter" with scenarios {
+  command = each("sheet", "key")
+  with_tool(() => {
+    expect output_of("{command} --seed 7").contains(`width="210mm" height="275mm"`)
+  })
+}
+
 test "a sheet with a new seed names the options that make it again" with scenarios {
   with_tool(() => {
     sheet = output_of("sheet -n 2 -g hard")
