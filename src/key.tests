@@ -120,3 +120,7 @@ test "even on the longest chain, outlines can't fill two strips that make a tent
   scale = min(column(0).width, column(0).height) / diagonal
   expect outline_width / scale <= 0.04
 }
+
+test "it's the page's width that limits the pictures, and not its height" {
+  expect column(0).height >= column(0).width
+}

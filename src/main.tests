@@ -140,19 +140,34 @@ fn check_turn(asked: Row, answered: Row, measured: F64) -> Int {
   degrees
 }
 
-// No picture is cut off by the edge of the page, or runs into another picture or into any words.
+// Most printers leave this much of the paper blank. It's 5 mm.
+const margin = 20.0
+
+// Up to five questions fit A4 and Letter, with the heading above them and the footer below.
 fn check_layout(page: Page) {
+  expect page.width == 4.0 * 210.0
+  if page.rows.size <= 5 { expect page.height <= 4.0 * 275.0 }
+  [title, instructions, footer] = page.labels else panic("a page has a heading and a footer")
+  expect title.top() < -margin and instructions.top() < title.bottom()
+  expect -page.rows[0].top < instructions.bottom() and margin - page.height < footer.bottom()
   for i, row in page.rows {
-    height = (page.rows.get(i + 1)?.top else page.height) - row.top
-    expect row.top > 0.0 and row.labels.all(label => -height < label.at.y < 0.0)
-    var used = 0.0
-    for figure in row.figures {
-      bounds = figure.bounds()
-      expect used + 10.0 < bounds.left and bounds.right < page.width
-      expect -height < bounds.bottom and bounds.top < 0.0
-      expect row.labels.all(label => label.at.y > bounds.top or label.at.y + 15.0 < bounds.bottom)
-      used = bounds.right
-    }
+    check_row_layout(row, page.width, (page.rows.get(i + 1)?.top else -footer.top()) - row.top)
+  }
+}
+
+// Nothing leaves its row, and no picture runs into another picture, a circle or any words.
+fn check_row_layout(row: Row, width: F64, height: F64) {
+  expect row.labels.all(label => -height < label.bottom() and label.top() < 0.0)
+  expect row.lines.all(line => line.points.all(point => -height < point.y <= 0.0))
+  expect row.circles.all(circle => -height < circle.center.y - circle.radius)
+  var used = 0.0
+  for figure in row.figures {
+    bounds = figure.bounds()
+    expect used + 10.0 < bounds.left and bounds.right < width - margin
+    expect -height < bounds.bottom and bounds.top < 0.0
+    expect row.labels.all(label => label.bottom() > bounds.top or label.at.y + 15.0 < bounds.bottom)
+    expect row.circles.all(circle => circle.center.y + circle.radius < bounds.bottom)
+    used = bounds.right
   }
 }
 
@@ -173,6 +188,8 @@ test "someone who sees only the pictures agrees with the key" (seed: u64) with s
   set_time_limit(120s)
   check_quiz("--seed {seed}", 3)
 }
+
+test "they agree on a full page" with scenarios { check_quiz("--seed 28", 5) }
 
 test "they agree on a long quiz, in which some shapes equal their mirror images" with scenarios {
   set_time_limit(120s)

@@ -8,7 +8,8 @@ pub data Patch { corners: List<Vector>, color: Color }
 // The patches are in the order in which they're painted.
 pub data Figure { patches: List<Patch>, outline_width: F64 }
 
-pub data Label { at: Vector, words: Text }
+pub data Label { at: Vector, size: F64, words: Text }
+pub data Circle { center: Vector, radius: F64 }
 pub data Line { points: List<Vector>, color: Color }
 
 // Places are from the row's top left corner, and the figures are in order from left to right.
@@ -17,11 +18,13 @@ pub data Row {
   figures: List<Figure> = [],
   labels: List<Label> = [],
   lines: List<Line> = [],
+  circles: List<Circle> = [],
   // The markup of all but the figures.
   frame: Text = "",
 }
 
-pub data Page { width: F64, height: F64, rows: List<Row> }
+// A unit is a quarter of a millimeter. The labels are those outside the rows.
+pub data Page { width: F64, height: F64, labels: List<Label>, rows: List<Row> }
 
 pub type Hue = red | amber | blue | other
 
@@ -64,6 +67,10 @@ pub fn Bounds.center(self) -> Vector {
 }
 
 pub fn Figure.bounds(self) -> Bounds { bounds_of(@patches.flat_map(patch => patch.corners)) }
+
+// Capitals reach no higher than this, and tails no lower.
+pub fn Label.top(self) -> F64 { @at.y + 0.8 * @size }
+pub fn Label.bottom(self) -> F64 { @at.y - 0.25 * @size }
 
 pub fn Row.says(self, words: Str) -> Bool { @labels.any(label => label.words == words) }
 
@@ -111,7 +118,13 @@ fn read_color(hex: Str) -> Color {
 const label_pattern =
   `<text x="*" y="*" font-size="*" font-weight="*" fill="*" text-anchor="*">*</text>`
 
+fn read_label(line: Str) -> Label? {
+  some([x, y, size, _, _, _, words]) = fields(line, label_pattern) else return none
+  Label { at: place(x, y), size: number(size), words }
+}
+
 const line_pattern = `<polyline points="*" fill="none" stroke="#*" stroke-width="*"/>`
+const circle_pattern = `<circle cx="*" cy="*" r="*" fill="none" stroke="*"/>`
 
 // Each of these reads from just after its group's opening tag, to the end of the group.
 fn read_figure(outline_width: F64, edit lines: Deque<Str>) -> Figure {
@@ -134,12 +147,13 @@ fn read_row(top: F64, edit lines: Deque<Str>) -> Row {
     }
 
     row.frame.add("{line}\n")
-    if fields(line, label_pattern) is some([x, y, _, _, _, _, words]) {
-      row.labels.push(Label { at: place(x, y), words })
+    if read_label(line) is some(label) {
+      row.labels.push(label)
     } else if fields(line, line_pattern) is some([points, color, _]) {
       row.lines.push(Line { points: read_points(points), color: read_color(color) })
     } else {
-      expect fields(line, `<circle cx="*" cy="*" r="*" fill="none" stroke="*"/>`) is not none
+      some([x, y, radius, _]) = fields(line, circle_pattern) else panic("that isn't part of a row")
+      row.circles.push(Circle { center: place(x, y), radius: number(radius) })
     }
   }
 
@@ -149,11 +163,12 @@ fn read_row(top: F64, edit lines: Deque<Str>) -> Row {
 
 pub fn read_page(svg: Str) -> Page {
   (opening, some(body)) = svg.cut_text(">\n") else panic("there's no opening tag")
-  some([width, height, _, _, _]) = fields(
+  some([width, height, width_mm, height_mm, _]) = fields(
     opening.words().list().join(" "),
-    `<svg xmlns="http://www.w3.org/2000/svg" viewBox="0 0 * *" width="*" height="*" font-family="*" stroke-linejoin="round" stroke-linecap="round"`,
+    `<svg xmlns="http://www.w3.org/2000/svg" viewBox="0 0 * *" width="*mm" height="*mm" font-family="*" stroke-linejoin="round" stroke-linecap="round"`,
   ) else panic("that isn't the opening tag")
-  var lines = Deque<Str>(), rows = List<Row>()
+  expect number(width) == 4.0 * number(width_mm) and number(height) == 4.0 * number(height_mm)
+  var lines = Deque<Str>(), labels = List<Label>(), rows = List<Row>()
   for line in body.lines() { lines.push_back(line) }
   expect lines.pop_front() == "<rect width=\"{width}\" height=\"{height}\" fill=\"white\"/>"
   expect lines.pop_back() == "</svg>"
@@ -161,9 +176,9 @@ pub fn read_page(svg: Str) -> Page {
     if fields(line, `<g class="question" transform="translate(0 *)">`) is some([top]) {
       rows.push(read_row(number(top), edit lines))
     } else {
-      expect fields(line, label_pattern) is not none
+      labels.push(read_label(line) else panic("only words are outside the rows"))
     }
   }
 
-  Page { width: number(width), height: number(height), rows }
+  Page { width: number(width), height: number(height), labels, rows }
 }

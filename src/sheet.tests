@@ -89,3 +89,7 @@ test "turning the paper doesn't solve a symmetric shape, as it did on these shee
 test "turning the paper doesn't make one mirror image into the other, as it did on this sheet" {
   for row in sheet_for(28, 5).rows { check_pictures(row) }
 }
+
+test "it's the page's width that limits the pictures, and not its height" {
+  expect column(0).height >= column(0).width
+}
