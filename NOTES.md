@@ -7,8 +7,6 @@
   inner arm would carry the arms beyond it along.
 - May the four choices give the answer away among themselves? Here every decoy is made from the
   answer, so comparing their shapes finds it 92% of the time without the reference.
-- Should a sheet fit US Letter paper too? Here it's A4, and on Letter the fifth question runs onto a
-  second page.
 
 ## Rules that must always hold
 1. Exactly one of my four choices is the reference, under the 24 rotations of a cube, and it's the
@@ -37,7 +35,7 @@
   are left to do, whichever way around a symmetric shape is compared.
 - On the sheet, no side of a cube is nearly edge on, each cube shows at least 0.35 of a face's area,
   arms hide at most one face's area of each other, and no two cubes line up so as to look joined.
-- All the pictures in a row have the same scale.
+- All the pictures in a row have the same scale. Nothing on a page overlaps or is cut off.
 - The key shows the turn in four equal steps beside its axis, colors one end arm red, and says what
   each decoy is. Its outlines are half as wide as the sheet's.
 - Without `--grade`, the first third of the questions are easy, the next medium and the last hard.

@@ -6,14 +6,16 @@ mirror images, or have one arm moved. The key shows the shape turning in stages 
 
 Build it with `stet release -o out/turned`, and then:
 
-    out/turned sheet --seed 7 --out sheet.svg    # an A4 page of five questions, easy to hard
+    out/turned sheet --seed 7 --out sheet.svg    # a page of five questions, easy to hard
     out/turned key --seed 7 --out key.svg        # its key
     out/turned sheet --grade hard --questions 20 > hard.svg
 
-Open the files in a browser to view or print them. More than five questions make one taller page,
-so to print more, make several sheets. Without `--seed` you get new questions each time, and the
-foot of the sheet has the command for its key. A key needs all the same options as its sheet, and
-has to come from the same version of the program. One seed gives unrelated questions at each grade.
+Open the files in a browser to view or print them. Five questions take 210 by 275 mm, which fits a
+page of A4 or US Letter. More make one taller page, so to print more, make several sheets.
+
+Without `--seed` you get new questions each time, and the foot of the sheet has the command for its
+key. A key needs all the same options as its sheet, and has to come from the same version of the
+program. One seed gives unrelated questions at each grade.
 
 | Grade | The answer is turned by |
 |-|-|

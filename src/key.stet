@@ -36,7 +36,7 @@ const outline_width = 0.5
 
 fn column(stage: Int) -> Box {
   left = page.left + dial_width + column_width * F64(stage)
-  Box { left: left + 8.0, top: 38.0, width: 120.0, height: 130.0 }
+  Box { left: left + 8.0, top: 32.0, width: 120.0, height: 130.0 }
 }
 
 fn draw_row(question: Question) -> Html {
@@ -45,9 +45,9 @@ fn draw_row(question: Question) -> Html {
   grade = "{question.grade().title}, {question.degrees}°"
   left = page.left + dial_width
   Html.join([
-    svg.text(left, 23.0, Font { size: 15, weight: 700 }, answer),
-    svg.text(left + 90.0, 22.0, note_font, describe_decoys(question)),
-    svg.text(page.right, 22.0, Font { ..note_font, anchor: :end }, grade),
+    svg.text(left, 19.0, Font { size: 15, weight: 700 }, answer),
+    svg.text(left + 90.0, 18.0, note_font, describe_decoys(question)),
+    svg.text(page.right, 18.0, Font { ..note_font, anchor: :end }, grade),
     dial.draw(question.axis, page.left + 34.0, column(0).center_y()),
     draw_stages(question),
   ])
@@ -68,7 +68,7 @@ fn draw_stages(question: Question) -> Html {
     }))
 
     parts.push(
-      svg.text(box.center_x(), 188.0, Font { size: 12, anchor: :middle }, caption(question, step))
+      svg.text(box.center_x(), 180.0, Font { size: 12, anchor: :middle }, caption(question, step))
     )
   }
 

@@ -10,7 +10,7 @@ import ./sheet
 data Options {
   command: Command,
   seed: u64?,            // which questions to make; a sheet without one gets a new seed
-  questions: Count = 5,  // how many; five fill an A4 page
+  questions: Count = 5,  // how many; five fill a page of A4 or Letter
   grade: Grade?,         // one grade for them all, instead of rising from easy to hard
   out: cli.File?,        // where to save it, instead of printing it
 } where command == :sheet or seed is not none, "give the --seed that's at the foot of the sheet"

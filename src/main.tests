@@ -11,10 +11,9 @@ fn output_of(arguments: Str) -> Text {
   ran.stdout
 }
 
-test "a sheet is an A4 page of five questions that rise from easy to hard" with scenarios {
+test "a sheet has five questions that rise from easy to hard" with scenarios {
   with_tool(() => {
     sheet = output_of("sheet --seed 7")
-    expect sheet.contains(`width="210mm" height="297mm"`)
     expect sheet.count(`class="question"`) == 5 and sheet.count(`class="figure"`) == 25
     expect [">Easy<", ">Medium<", ">Hard<"].map(grade => sheet.count(grade)) == [2, 1, 2]
   })

@@ -1,5 +1,5 @@
 // The frame around the sheet and the key: a title, a row for each question and a footer. A unit is
-// a quarter of a millimeter, and five rows fill an A4 page.
+// a quarter of a millimeter, and five rows make a page of 210 by 275 mm, which fits A4 and Letter.
 import io
 import markup
 import ./question { Question }
@@ -10,9 +10,9 @@ pub const left = 40.0
 pub const right = 800.0
 
 const width = 840
-const header_height = 108
-const row_height = 204
-const footer_height = 60
+const header_height = 96
+const row_height = 192
+const footer_height = 44
 
 pub data Labels { title: Text, instructions: Text, footer: Text }
 
@@ -36,20 +36,20 @@ pub fn write(
   for number in 1..=Int(quiz.count) { add(row(number, draw_row(quiz.question(number))).xml()) }
 
   add(
-    svg.text(left, F64(bottom) + 20.0, Font { size: 11, color: svg.faint_ink }, labels.footer).xml()
+    svg.text(left, F64(bottom) + 14.0, Font { size: 11, color: svg.faint_ink }, labels.footer).xml()
   )
   add("</svg>\n")
 }
 
 fn header(labels: Labels, height: Int) -> Html {
-  title = svg.text(left, 64.0, Font { size: 26, weight: 700 }, labels.title)
-  instructions = svg.text(left, 90.0, Font { size: 13, color: svg.faint_ink }, labels.instructions)
+  title = svg.text(left, 56.0, Font { size: 26, weight: 700 }, labels.title)
+  instructions = svg.text(left, 80.0, Font { size: 13, color: svg.faint_ink }, labels.instructions)
   "<rect width=\"{width}\" height=\"{height}\" fill=\"white\"/>\n{title}{instructions}"
 }
 
 fn row(number: Int, contents: Html) -> Html {
   top = header_height + row_height * (number - 1)
   rule = svg.line([svg.point(left, 0.0), svg.point(right, 0.0)], svg.rule_color, 1.0)
-  label = svg.text(left, 23.0, Font { size: 15, weight: 700 }, "{number}")
+  label = svg.text(left, 19.0, Font { size: 15, weight: 700 }, "{number}")
   "<g class=\"question\" transform=\"translate(0 {top})\">\n{rule}{label}{contents}</g>\n"
 }

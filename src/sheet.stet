@@ -24,7 +24,7 @@ const outline_width = 1.0
 
 // The reference is in column 0, and the choices follow it.
 fn column(index: Int) -> Box {
-  Box { left: page.left + column_width * F64(index) + 8.0, top: 32.0, width: 136.0, height: 136.0 }
+  Box { left: page.left + column_width * F64(index) + 8.0, top: 26.0, width: 136.0, height: 136.0 }
 }
 
 fn draw_row(question: Question) -> Html {
@@ -47,9 +47,9 @@ fn lay_out(grade: Grade, reference: Picture, choices: List<Picture>) -> Html {
   grade_font = Font { size: 12, color: svg.faint_ink, anchor: :end }
   divider = page.left + column_width
   var parts: List<Html> = [
-    svg.text(page.right, 22.0, grade_font, grade.title),
+    svg.text(page.right, 18.0, grade_font, grade.title),
     figure.draw(reference, column(0), scale, outline_width, _ => figure.amber),
-    svg.line([svg.point(divider, 32.0), svg.point(divider, 190.0)], svg.rule_color, 1.0),
+    svg.line([svg.point(divider, 26.0), svg.point(divider, 182.0)], svg.rule_color, 1.0),
   ]
   for i, choice in choices {
     box = column(i + 1)
@@ -62,6 +62,6 @@ fn lay_out(grade: Grade, reference: Picture, choices: List<Picture>) -> Html {
 
 // A lettered circle to fill in.
 fn bubble(x: F64, letter: Str) -> Html {
-  label = svg.text(x, 188.0, Font { size: 12, anchor: :middle }, letter)
-  "<circle cx=\"{svg.number(x)}\" cy=\"184\" r=\"10\" fill=\"none\" stroke=\"{svg.faint_ink}\"/>\n{label}"
+  label = svg.text(x, 180.0, Font { size: 12, anchor: :middle }, letter)
+  "<circle cx=\"{svg.number(x)}\" cy=\"176\" r=\"10\" fill=\"none\" stroke=\"{svg.faint_ink}\"/>\n{label}"
 }

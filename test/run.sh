@@ -34,5 +34,5 @@ done
 
 # The longest sheet would take years, but its rows are printed as they're made.
 "$PROGRAM" sheet --seed 18446744073709551615 --questions 4294967295 | head -n 2000 > start.svg
-grep -q 'viewBox="0 0 840 876173328348"' start.svg
+grep -q 'viewBox="0 0 840 824633720780"' start.svg
 test "$(grep -c 'class="question"' start.svg)" -ge 5
