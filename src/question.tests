@@ -32,6 +32,11 @@ test "the stages turn the reference in equal steps about the key's axis" (
   }
 }
 
+// From the same random numbers, an easy and a hard search give up on different lineups.
+test "the search for views has no say in which letter is the answer" (seed: u64) {
+  expect make_from(seed, :easy).lineup.answer == make_from(seed, :hard).lineup.answer
+}
+
 test "half a turn that a symmetry undoes is a shortcut" {
   start = space.face_on
   end = start.turned(Turn { axis: start.z, degrees: 180.0 })
