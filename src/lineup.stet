@@ -41,12 +41,13 @@ spec fn is_decoy(choice: Choice, reference: Shape) -> Bool {
 }
 
 // Returns none if moving the reference's arms doesn't make enough different decoys.
-pub fn pick(reference: Shape, edit rng: Rng) -> Lineup? {
-  claim if result is some(lineup) { lineup.reference == reference }
+pub fn pick(reference: Shape, answer: Size, edit rng: Rng) -> Lineup? {
+  require answer < 4
+
+  claim if result is some(lineup) { lineup.reference == reference and lineup.answer == answer }
 
   var choices = pick_decoys(reference, edit rng)
   if choices.size != 3 { return none }
-  answer = rng.below(4)
   choices.insert(answer, Choice { kind: :same, shape: reference })
   proof shape.is_same_as_itself(reference)
   Lineup { reference, choices, answer }

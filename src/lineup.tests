@@ -2,7 +2,7 @@ import ./samples { walk }
 
 fn pick_for(steps: Str, seed: u64) -> Lineup {
   var rng = random.new(seed)
-  pick(walk(steps), edit rng) else panic("this shape has enough decoys")
+  pick(walk(steps), rng.below(4), edit rng) else panic("this shape has enough decoys")
 }
 
 fn Lineup.count(self, kind: Kind) -> Int { @choices.count(choice => choice.kind == kind) }
@@ -30,10 +30,5 @@ test "moved arms make decoys that differ from each other" (seed: u64) {
 
 test "an L has no lineup, since moving an arm gives an L again" {
   var rng = random.new(1)
-  expect pick(walk("RRUUU"), edit rng) is none
-}
-
-test "the answer is in each place about as often" {
-  answers = List.filled_by(400, seed => pick_for("RRUUUFFRR", u64(seed)).answer)
-  for place in 0..4 { expect 70 < answers.count(answer => answer == place) < 130 }
+  expect pick(walk("RRUUU"), 0, edit rng) is none
 }

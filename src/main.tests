@@ -47,11 +47,11 @@ test "a key shows five stages of each turn" with scenarios {
 // If this has to change, then sheets that have been printed will no longer match their keys.
 test "a seed keeps its answers from one build to the next" with scenarios {
   (options, expected) = each(
-    ("-s 1", "60° is D, 60° is A, 100° is D, 100° is A, 140° is D, 140° is D"),
-    ("-s 7", "60° is B, 60° is C, 100° is A, 100° is B, 160° is C, 160° is D"),
-    ("-s 1 -g easy", "60° is C, 40° is C, 60° is D, 40° is D, 60° is B, 60° is A"),
-    ("-s 1 -g medium", "80° is A, 100° is C, 100° is D, 120° is A, 120° is D, 100° is A"),
-    ("-s 1 -g hard", "160° is D, 160° is B, 160° is D, 140° is D, 160° is B, 180° is B"),
+    ("-s 1", "40° is D, 40° is D, 100° is B, 100° is B, 160° is A, 180° is A"),
+    ("-s 7", "40° is C, 60° is C, 120° is C, 120° is C, 180° is B, 180° is B"),
+    ("-s 1 -g easy", "60° is D, 40° is A, 60° is C, 60° is B, 60° is C, 40° is D"),
+    ("-s 1 -g medium", "120° is A, 80° is B, 100° is B, 80° is D, 100° is D, 80° is C"),
+    ("-s 1 -g hard", "180° is C, 180° is C, 180° is C, 180° is A, 140° is C, 160° is D"),
   )
   with_tool(() => {
     rows = read_page(output_of("key {options} -n 6")).rows

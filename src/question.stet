@@ -96,10 +96,12 @@ pub fn Question.stages(self) -> List<View> {
 pub fn make(wanted: Grade, edit rng: Rng) -> Question {
   claim result.grade() == wanted
 
+  // This is chosen only once, since the search gives up on some orders of the choices more often.
+  answer = rng.below(4)
   sizes = wanted.turn_sizes()
   degrees = sizes[rng.below(sizes.size)]
   loop {
-    shapes = lineup.pick(chain.grow(edit rng), edit rng) else continue
+    shapes = lineup.pick(chain.grow(edit rng), answer, edit rng) else continue
     if arrange(shapes, degrees, edit rng) is some(question) { return question }
   }
 }

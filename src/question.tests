@@ -37,6 +37,12 @@ test "the search for views has no say in which letter is the answer" (seed: u64)
   expect make_from(seed, :easy).lineup.answer == make_from(seed, :hard).lineup.answer
 }
 
+test "the answer is in each place about as often" {
+  set_time_limit(120s)
+  answers = List.filled_by(400, seed => make_from(u64(seed), :medium).lineup.answer)
+  for place in 0..4 { expect 70 < answers.count(answer => answer == place) < 130 }
+}
+
 test "half a turn that a symmetry undoes is a shortcut" {
   start = space.face_on
   end = start.turned(Turn { axis: start.z, degrees: 180.0 })
@@ -79,7 +85,7 @@ fn make_symmetric(degrees: Degrees, edit rng: Rng) -> Question {
   loop {
     shape = chain.grow(edit rng)
     if shape.symmetries().size == 1 { continue }
-    shapes = lineup.pick(shape, edit rng) else continue
+    shapes = lineup.pick(shape, rng.below(4), edit rng) else continue
     if arrange(shapes, degrees, edit rng) is some(question) { return question }
   }
 }
