@@ -109,8 +109,8 @@ test "no cube is lost under the outlines, as one was in a stage of each of these
   for row in key_for(each(6846, 7283, 13125), 3).rows { check_row(row) }
 }
 
-test "no cube is a hairline, as one was in a stage of each of these keys" {
-  (seed, count) = each((10936, 5), (6846, 3))
+test "no cube is a hairline, as one would be in a stage of the last key" {
+  (seed, count) = each((10936, 5), (6846, 3), (159, 3))
   for row in key_for(u64(seed), u32(count)).rows { check_row(row) }
 }
 

@@ -77,9 +77,18 @@ test "with a grade, a longer quiz begins with a shorter one's questions" with sc
   })
 }
 
+test "a long key of one grade is saved whole" with scenarios {
+  with_tool(() => {
+    expect output_of("key -s 1 -n 20 -g hard -o long.svg") == ""
+    page = read_page(read_file("long.svg") else panic("it was saved"))
+    expect page.rows.size == 20
+    check_layout(page)
+  })
+}
+
 test "a key needs the sheet's seed" with scenarios {
   with_tool(() => {
-    ran = run_command("key")
+    ran = run_command(each("key", "key -g hard"))
     expect ran.exit_code == 2 and ran.stdout == "" and ran.stderr.contains("give the --seed")
   })
 }

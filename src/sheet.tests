@@ -69,8 +69,8 @@ test "a row's pictures are true, clear and to one scale, and the first is uprigh
   for row in sheet_for(seed, 3).rows { check_pictures(row) }
 }
 
-test "two mirror images of a symmetric shape don't look alike, as they did on these sheets" {
-  check_pictures(sheet_for(each(1945, 5005, 15659), 1, :hard).rows[0])
+test "two mirror images of a symmetric shape don't look alike, as they would on the last sheet" {
+  check_pictures(sheet_for(each(1945, 5005, 15659, 23431), 1, :hard).rows[0])
 }
 
 // The limit is 25 degrees, less what the SVG's rounding can take off it.
@@ -81,13 +81,13 @@ fn expect_a_turn_into_the_page(row: Row) {
   expect tilt > 24.5
 }
 
-test "turning the paper doesn't solve a symmetric shape, as it did on these sheets" {
-  (seed, number) = each((1063, 1), (6396, 3), (4477, 4))
+test "turning the paper doesn't solve a symmetric shape, as it would on the last two sheets" {
+  (seed, number) = each((1063, 1), (6396, 3), (4477, 4), (13726, 3), (4153, 4))
   expect_a_turn_into_the_page(sheet_for(u64(seed), 5).rows[number - 1])
 }
 
-test "turning the paper doesn't make one mirror image into the other, as it did on this sheet" {
-  for row in sheet_for(28, 5).rows { check_pictures(row) }
+test "turning the paper doesn't make one mirror image into the other, as it would on the last sheet" {
+  for row in sheet_for(each(28, 31), 5).rows { check_pictures(row) }
 }
 
 test "it's the page's width that limits the pictures, and not its height" {
