@@ -1,17 +1,13 @@
 # Notes
 
 ## Open questions about the spec
-- Is a choice turned only by one of the 24 rotations of a cube? Here those decide which shapes are
-  the same, and the pictures are turned about any axis, since the spec asks for "new angles".
-- Which arm may move? Here it's one of the two end arms, which swings about its bend. Moving an
-  inner arm would carry the arms beyond it along.
-- May the four choices give the answer away among themselves? Here every decoy is made from the
-  answer, so comparing their shapes finds it 92% of the time without the reference.
+None.
 
 ## Rules that must always hold
 1. Exactly one of my four choices is the reference, under the 24 rotations of a cube, and it's the
    one that the key names.
-2. Each wrong choice is the reference's mirror image, or the reference with one arm moved.
+2. Each wrong choice is the reference's mirror image, or the reference with one end arm moved, and
+   never both.
 3. A shape that equals its own mirror image never gets a mirrored decoy.
 4. I can see at least a fifth of a face of every cube in every picture, including each stage of the
    key, and not just its outline. I never see a face that should be hidden.
@@ -26,6 +22,7 @@
 
 ## Other rules
 - A chain has 9 to 12 cubes in four or five arms, and doesn't touch itself, even at a corner.
+- The 24 rotations decide which shapes are the same, but a picture may be turned about any axis.
 - A shape that differs from its mirror image gets one or two mirrored decoys, and both are common at
   every grade. Decoys with a moved arm all differ from each other.
 - The reference is upright, and seen from a little above. All four choices are turned from it by the

@@ -23,6 +23,9 @@ program. One seed gives unrelated questions at each grade.
 | medium | 80°, 100° or 120° |
 | hard | 140°, 160° or 180° |
 
+Every wrong choice is made from the first shape, so comparing the four choices with each other
+usually finds the answer, even without looking at that shape. That takes mental rotation too.
+
 It exits with 2 for a wrong option, and with 1 if it can't save the file.
 
 ## What's proved
@@ -42,6 +45,8 @@ view's faces are worked out, and before any SVG is written.
   tested.
 - The recorded turn has the grade that was asked for, and a larger turn never has an easier grade.
   Where each grade begins, and which one is asked for in each row, are only tested.
+- Two questions of one seed are never given the same stream of random numbers if they differ in their
+  number, their grade or their `--grade`. That this makes them unrelated is only tested.
 - A row of the sheet is drawn from the grade and the faces of its five pictures alone, so it can't
   depend on which choice is recorded as the answer.
 
@@ -61,7 +66,11 @@ angles, and finding cubes that line up, are only tested.
 - That a chain has four or five arms, that moved decoys differ from each other, that all four choices
   are turned as far, and that the recorded turn is the smallest that leads to the answer. One
   test of the turns draws only symmetric shapes, since they're rare.
-- That each letter is the answer about as often, and that two sample seeds keep their answers.
+- That each letter is the answer about as often, and that one mirrored decoy and two are both common
+  at every grade.
+- That a seed's questions at different grades share letters and shapes only by chance, and that with
+  `--grade`, a longer quiz begins with a shorter one's questions.
+- That two sample seeds keep their answers, and one of them at each grade too.
 - That the search for a question ends. It takes about a hundredth of a second.
 - The SVG, by tests that see only what's printed. They read it themselves, and no browser draws it.
   - They rebuild each shape from its polygons, solve the question, measure the turn, and compare what
@@ -72,3 +81,4 @@ angles, and finding cubes that line up, are only tested.
     above hold, and some of each cube's color is left between the outlines.
   - The four choices are all blue, and two of one shape are at least 30° apart. The reference is
     upright. A row's pictures have one scale, and don't run into each other or off the page.
+  - Five questions fit in 210 by 275 mm, with the heading above them and the footer below.
