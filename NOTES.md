@@ -17,8 +17,8 @@ None.
 7. Nothing on the sheet but the shapes tells me which choice is right.
 8. Turning the paper never makes one mirrored decoy into the other. At least 25° are left between
    them, whichever way around a symmetric shape is compared.
-9. Knowing a seed's answers at one grade tells me nothing about its answers at another. Easy, medium,
-   hard and no `--grade` all give unrelated questions.
+9. Knowing a seed's answers at one grade tells me nothing about its answers at another. Easy,
+   medium, hard and no `--grade` all give unrelated questions.
 
 ## Other rules
 - A chain has 9 to 12 cubes in four or five arms, and doesn't touch itself, even at a corner.

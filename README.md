@@ -45,8 +45,8 @@ view's faces are worked out, and before any SVG is written.
   tested.
 - The recorded turn has the grade that was asked for, and a larger turn never has an easier grade.
   Where each grade begins, and which one is asked for in each row, are only tested.
-- Two questions of one seed are never given the same stream of random numbers if they differ in their
-  number, their grade or their `--grade`. That this makes them unrelated is only tested.
+- Questions that differ in their number, their grade or their `--grade` are assigned different
+  streams of random numbers. That they're made from those, and come out unrelated, is only tested.
 - A row of the sheet is drawn from the grade and the faces of its five pictures alone, so it can't
   depend on which choice is recorded as the answer.
 
