@@ -1,7 +1,8 @@
 # Notes
 
 ## Open questions about the spec
-None.
+- Every sample of `mark` has a blank. With none, should the score still count them? For now it does,
+  as in "Score: 5 of 5, 0 blank", so that the line always has one form.
 
 ## Rules that must always hold
 1. Exactly one of my four choices is the reference, under the 24 rotations of a cube, and it's the
@@ -19,6 +20,11 @@ None.
    them, whichever way around a symmetric shape is compared.
 9. Knowing a seed's answers at one grade tells me nothing about its answers at another. Easy,
    medium, hard and no `--grade` all give unrelated questions.
+10. An answer is marked right exactly when the key names it, and the totals agree with the lines.
+11. Neither `mark` nor `mistakes` tells me anything about a question that I left blank, beyond its
+    grade, so I can mark half a test and carry on.
+12. Picture 2 of a mistake is really the shape that I chose, only turned, with every cube in clear
+    view.
 
 ## Other rules
 - A chain has 9 to 12 cubes in four or five arms, and doesn't touch itself, even at a corner.
@@ -30,11 +36,29 @@ None.
   symmetric shape, that holds whichever way around they're compared.
 - Every turn goes into the page's depth, so turning the paper doesn't solve a question. At least 25°
   are left to do, whichever way around a symmetric shape is compared.
-- On the sheet, no side of a cube is nearly edge on, each cube shows at least 0.35 of a face's area,
-  arms hide at most one face's area of each other, and no two cubes line up so as to look joined.
+- On the sheet and in `mistakes`, no side of a cube is nearly edge on, each cube shows at least 0.35
+  of a face's area, arms hide at most one face's area of each other, and no two cubes line up so as
+  to look joined.
 - All the pictures in a row have the same scale. Nothing on a page overlaps or is cut off.
 - The key shows the turn in four equal steps beside its axis, colors one end arm red, and says what
   each decoy is. Its outlines are half as wide as the sheet's.
 - Without `--grade`, the first third of the questions are easy, the next medium and the last hard.
   If another `--questions` moves a question to another grade, it's an unrelated question.
 - With `--grade`, a longer quiz begins with a shorter one's questions.
+- A page's rows keep their numbers and pictures from the whole. Its footer begins "Page 2 of 4", and
+  on a sheet or key its command includes that `--page`.
+- A page below 1 or past the last is refused, and so is a sheet's page above 1 without `--seed`. With
+  no wrong answers, `mistakes` says so, and has one page.
+- `mark` refuses `--page`, and `sheet` and `key` refuse `--answers`. Every refusal exits with 2, names
+  the option, and makes nothing.
+- In `--answers`, only spaces and commas are ignored, so a tab or a line break is refused. The message
+  for the wrong number of answers has both counts.
+- Blanks count in the score and the grades, but never as right. A grade that the quiz lacks has no
+  line. The two "Fooled by" lines always appear, and count only the questions that I answered and that
+  offered such a decoy.
+- The same end arm is red in all four pictures of a mistake: the one that moved, or for a mirror image
+  the key's red arm.
+- Picture 1 of a mistake stands as on the sheet, unless picture 2 wouldn't be clear. Then both are seen
+  upright from a nearby side, at least 25° away, and the row says so.
+- The footer of `mistakes` has the command for the whole sheet, and not for the key, which would give
+  my blanks away.
