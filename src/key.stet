@@ -5,18 +5,22 @@ import ./chain
 import ./dial
 import ./figure
 import ./page
+import ./paging { Span }
 import ./question { Question, degrees_after, step_count }
 import ./quiz { Quiz }
 import ./svg { Box, Font }
 
-pub fn write(quiz: Quiz, add: fn([u8]) fails io.Error) {
+pub fn write(quiz: Quiz, span: Span, add: fn([u8]) fails io.Error) {
   labels = page.Labels {
     title: "Turned or Mirrored: the key",
     instructions: "Each shape turns about the axis on its left until it meets the answer. Follow the red arm.",
-    footer: "For the questions, run: turned sheet {quiz.options()}",
+    footer: "For the questions, run: turned sheet {quiz.options()}{span.option()}",
   }
 
-  page.write(quiz, labels, draw_row, add)
+  page.write(span, labels, at => {
+    number = at + 1
+    page.Row { number, contents: draw_row(quiz.question(number)) }
+  }, add)
 }
 
 fn describe_decoys(question: Question) -> Text {

@@ -5,7 +5,7 @@ import ./space { Turn, Vector }
 
 fn key_for(seed: u64, count: quiz.Count) -> Page {
   var drawn = List<u8>()
-  write(Quiz { seed, count, grade: none }, bytes => drawn.extend(bytes))
+  write(Quiz { seed, count, grade: none }, paging.select(count, none), bytes => drawn.extend(bytes))
   read_page(drawn.utf8() else panic("SVG is text"))
 }
 

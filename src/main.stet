@@ -3,6 +3,7 @@ import cli
 import io
 import ./grade { Grade }
 import ./key
+import ./paging { PageNumber }
 import ./quiz { Count, Quiz }
 import ./sheet
 
@@ -12,8 +13,13 @@ data Options {
   seed: u64?,            // which questions to make; a sheet without one gets a new seed
   questions: Count = 5,  // how many; five fill a page of A4 or Letter
   grade: Grade?,         // one grade for them all, instead of rising from easy to hard
-  out: cli.File?,        // where to save it, instead of printing it
-} where command == :sheet or seed is not none, "give the --seed that's at the foot of the sheet"
+  // draw only the Pth five rows, to fit A4 or Letter; a sheet needs --seed after page 1
+  page: PageNumber?,
+  out: cli.File?,  // where to save it, instead of printing it
+}
+  where command == :sheet or seed is not none, "give the --seed that's at the foot of the sheet",
+    seed is not none or (page else 1) == 1,
+    "a --page above 1 needs the --seed that's at the foot of page 1"
 
 type Command =
   | sheet  // draw the questions, as SVG
@@ -24,6 +30,7 @@ Options is cli.Cli {
   seed as "-s --seed",
   questions as "-n --questions",
   grade as "-g --grade",
+  page as "--page P",
   out as "-o --out"
 }
 
@@ -32,14 +39,31 @@ const new_seed_limit = 1_000_000
 
 fn main() -> u8 {
   options = cli.read<Options>("turned") catch e { return cli.report(e) }
-  seed = options.seed else u64(Random.below(new_seed_limit))
-  quiz = Quiz { seed, count: options.questions, grade: options.grade }
-  io.save_or_print(options.out?.path(), add => match options.command {
-    :sheet => sheet.write(quiz, add)
-    :key => key.write(quiz, add)
-  }) catch e {
-    return io.report(1, "turned: {e}")
+  run(options) catch e {
+    return match e {
+      paging.PastTheEnd(pages) => refuse("--page is past the last page, which is {pages.last_page}")
+      io.Error(reason) => io.report(1, "turned: {reason}")
+    }
   }
 
   0
+}
+
+fn refuse(message: LogLine) -> u8 { cli.report(cli.invalid("turned", message)) }
+
+// Whatever can be refused comes before the output is opened, so that a refusal makes nothing.
+fn run(options: Options) {
+  seed = options.seed else u64(Random.below(new_seed_limit))
+  quiz = Quiz { seed, count: options.questions, grade: options.grade }
+  out = options.out?.path()
+  match options.command {
+    :sheet => {
+      span = paging.select(quiz.count, options.page)
+      io.save_or_print(out, add => sheet.write(quiz, span, add))
+    }
+    :key => {
+      span = paging.select(quiz.count, options.page)
+      io.save_or_print(out, add => key.write(quiz, span, add))
+    }
+  }
 }

@@ -218,3 +218,74 @@ test "they agree when every question has the grade that was asked for" with scen
       .contains("turned sheet --seed 2 --questions 3 --grade {name}<")
   })
 }
+
+test "pages have the rows of the whole, five at a time, and each fits A4 and Letter"
+    with scenarios {
+  (command, footer) =
+    each(("sheet", "For the key, run: turned key"), ("key", "For the questions, run: turned sheet"))
+  with_tool(() => {
+    whole = read_page(output_of("{command} -s 7 -n 12")).rows
+    for number in 1..=3 {
+      page = read_page(output_of("{command} -s 7 -n 12 --page {number}"))
+      check_page(page, whole, number)
+      expect page.labels[2].words
+        == "Page {number} of 3. {footer} --seed 7 --questions 12 --page {number}"
+    }
+  })
+}
+
+// Only their places on the paper differ from those in the whole.
+fn check_page(page: Page, whole: [Row], number: Int) {
+  check_layout(page)
+  expected = whole[5 * (number - 1)..].first_items(5)
+  expect page.rows.size == expected.size
+  for i, row in page.rows { expect row == Row { ..expected[i], top: whole[i].top } }
+}
+
+test "the last page may have one row, however long the quiz is" with scenarios {
+  (count, last) = each((21, 5), (4294967291, 858993459))
+  with_tool(() => {
+    expect output_of("sheet -s 7 -n {count} --page {last} -o last.svg") == ""
+    page = read_page(read_file("last.svg") else panic("it was saved"))
+    expect page.rows.size == 1 and page.rows[0].says("{count}")
+    check_layout(page)
+  })
+}
+
+test "page 1 of a sheet with a new seed names the options that make it again" with scenarios {
+  with_tool(() => {
+    sheet = output_of("sheet -n 6 --page 1")
+    (_, some(footer)) = sheet.cut_text("turned key ") else panic("there's no footer")
+    expect output_of("sheet {footer.cut('<').0}") == sheet
+  })
+}
+
+// A refusal exits with 2, says why, and neither prints nor saves anything.
+fn expect_refusal(arguments: Str, message: Str) {
+  with_tool(() => {
+    for out in ["", "-o made", "-o missing/made"] {
+      expect run_command("{arguments} {out}")
+        == CommandResult { exit_code: 2, stderr: "turned: {message} (see --help)\n" }
+    }
+
+    expect read_file("made") is none
+  })
+}
+
+test "a page that isn't there is refused" with scenarios {
+  (options, message) = each(
+    ("--page 0", "--page: has to be at least 1"),
+    ("--page -1", "--page: has to be at least 1"),
+    ("--page 2", "--page is past the last page, which is 1"),
+    ("-n 21 --page 6", "--page is past the last page, which is 5"),
+    ("--page 9223372036854775807", "--page is past the last page, which is 1"),
+  )
+  expect_refusal("{each("sheet", "key")} -s 7 {options}", message)
+}
+
+test "a sheet's second page needs its seed" with scenarios {
+  expect_refusal(
+    "sheet -n 20 --page 2",
+    "a --page above 1 needs the --seed that's at the foot of page 1",
+  )
+}

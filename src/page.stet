@@ -2,8 +2,7 @@
 // a quarter of a millimeter, and five rows make a page of 210 by 275 mm, which fits A4 and Letter.
 import io
 import markup
-import ./question { Question }
-import ./quiz { Quiz }
+import ./paging { Span }
 import ./svg { Font }
 
 pub const left = 40.0
@@ -16,15 +15,13 @@ const footer_height = 44
 
 pub data Labels { title: Text, instructions: Text, footer: Text }
 
-// Writes one row at a time, so that a long quiz takes no more memory than a short one. `draw_row`
-// draws as if its row were at the top of the page.
-pub fn write(
-  quiz: Quiz,
-  labels: Labels,
-  draw_row: fn(Question) -> Html,
-  add: fn([u8]) fails io.Error,
-) {
-  bottom = header_height + row_height * Int(quiz.count)
+// `number` is the question's. The contents are drawn as if the row were at the top of the page.
+pub data Row { number: Int, contents: Html }
+
+// Writes one row at a time, so that a long quiz takes no more memory than a short one. `row_at`
+// takes a row's position in the whole, counting from 0.
+pub fn write(span: Span, labels: Labels, row_at: fn(Int) -> Row, add: fn([u8]) fails io.Error) {
+  bottom = top_of(span.end - span.start)
   height = bottom + footer_height
   add("""
     <svg xmlns="http://www.w3.org/2000/svg" viewBox="0 0 {width} {height}"
@@ -33,11 +30,10 @@ pub fn write(
 
     """)
   add(header(labels, height).xml())
-  for number in 1..=Int(quiz.count) { add(row(number, draw_row(quiz.question(number))).xml()) }
+  for at in span.start..span.end { add(place(row_at(at), top_of(at - span.start)).xml()) }
 
-  add(
-    svg.text(left, F64(bottom) + 14.0, Font { size: 11, color: svg.faint_ink }, labels.footer).xml()
-  )
+  footer = span.label() + labels.footer
+  add(svg.text(left, F64(bottom) + 14.0, Font { size: 11, color: svg.faint_ink }, footer).xml())
   add("</svg>\n")
 }
 
@@ -47,9 +43,10 @@ fn header(labels: Labels, height: Int) -> Html {
   "<rect width=\"{width}\" height=\"{height}\" fill=\"white\"/>\n{title}{instructions}"
 }
 
-fn row(number: Int, contents: Html) -> Html {
-  top = header_height + row_height * (number - 1)
+fn top_of(rows_above: Int) -> Int { header_height + row_height * rows_above }
+
+fn place(row: Row, top: Int) -> Html {
   rule = svg.line([svg.point(left, 0.0), svg.point(right, 0.0)], svg.rule_color, 1.0)
-  label = svg.text(left, 19.0, Font { size: 15, weight: 700 }, "{number}")
-  "<g class=\"question\" transform=\"translate(0 {top})\">\n{rule}{label}{contents}</g>\n"
+  label = svg.text(left, 19.0, Font { size: 15, weight: 700 }, "{row.number}")
+  "<g class=\"question\" transform=\"translate(0 {top})\">\n{rule}{label}{row.contents}</g>\n"
 }

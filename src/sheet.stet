@@ -4,19 +4,23 @@ import markup
 import ./figure
 import ./grade { Grade }
 import ./page
+import ./paging { Span }
 import ./question { Question }
 import ./quiz { Quiz }
 import ./svg { Box, Font }
 import ./view { Picture }
 
-pub fn write(quiz: Quiz, add: fn([u8]) fails io.Error) {
+pub fn write(quiz: Quiz, span: Span, add: fn([u8]) fails io.Error) {
   labels = page.Labels {
     title: "Turned or Mirrored",
     instructions: "Which one is the first shape, turned? The others are mirror images, or have one arm moved.",
-    footer: "For the key, run: turned key {quiz.options()}",
+    footer: "For the key, run: turned key {quiz.options()}{span.option()}",
   }
 
-  page.write(quiz, labels, draw_row, add)
+  page.write(span, labels, at => {
+    number = at + 1
+    page.Row { number, contents: draw_row(quiz.question(number)) }
+  }, add)
 }
 
 const column_width = 152.0

@@ -4,7 +4,7 @@ import ./printout { Page, Row, read_page }
 
 fn sheet_for(seed: u64, count: quiz.Count, grade: Grade? = none) -> Page {
   var drawn = List<u8>()
-  write(Quiz { seed, count, grade }, bytes => drawn.extend(bytes))
+  write(Quiz { seed, count, grade }, paging.select(count, none), bytes => drawn.extend(bytes))
   read_page(drawn.utf8() else panic("SVG is text"))
 }
 
