@@ -21,6 +21,7 @@ pub type Lineup {
   claim every i, choice in @choices { is_same_shape(@reference, choice.shape) == (i == @answer) }
   claim @choices[@answer].shape == @reference
   // The key says truly what each choice is.
+  claim every i, choice in @choices { (choice.kind == :same) == (i == @answer) }
   claim every choice in @choices { is_what_it_says(choice, @reference) }
   // A shape that equals its own mirror image never gets a mirrored decoy.
   claim if is_same_shape(@reference, @reference.mirrored()) {

@@ -1,10 +1,13 @@
 // Reads the command line, and prints or saves what it asks for.
 import cli
 import io
+import ./answers
 import ./grade { Grade }
 import ./key
+import ./marks { Mark }
 import ./paging { PageNumber }
 import ./quiz { Count, Quiz }
+import ./report
 import ./sheet
 
 // Makes mental rotation questions. The same options always give the same questions.
@@ -14,22 +17,30 @@ data Options {
   questions: Count = 5,  // how many; five fill a page of A4 or Letter
   grade: Grade?,         // one grade for them all, instead of rising from easy to hard
   // draw only the Pth five rows, to fit A4 or Letter; a sheet needs --seed after page 1
+  // for mark: A to D in either case for each question, or - for a blank; spaces and commas are
+  // ignored
+  answers: cli.AnyText?,
   page: PageNumber?,
   out: cli.File?,  // where to save it, instead of printing it
 }
   where command == :sheet or seed is not none, "give the --seed that's at the foot of the sheet",
     seed is not none or (page else 1) == 1,
-    "a --page above 1 needs the --seed that's at the foot of page 1"
+    "a --page above 1 needs the --seed that's at the foot of page 1",
+    command != :mark or page is none, "mark doesn't take --page",
+    command == :mark or answers is none, "sheet and key don't take --answers",
+    command != :mark or answers is not none, "give your --answers, such as CB-DB"
 
 type Command =
   | sheet  // draw the questions, as SVG
   | key    // draw each shape turning to meet its answer, as SVG
+  | mark   // mark your --answers and add up the score, as text
 
 Options is cli.Cli {
   command as "COMMAND",
   seed as "-s --seed",
   questions as "-n --questions",
   grade as "-g --grade",
+  answers as "--answers LETTERS",
   page as "--page P",
   out as "-o --out"
 }
@@ -42,6 +53,10 @@ fn main() -> u8 {
   run(options) catch e {
     return match e {
       paging.PastTheEnd(pages) => refuse("--page is past the last page, which is {pages.last_page}")
+      answers.StrayCharacter(_) =>
+        refuse("--answers takes only A to D, - for a blank, spaces and commas")
+      answers.WrongCount(counts) =>
+        refuse("--answers has {counts.given}, but --questions is {counts.wanted}")
       io.Error(reason) => io.report(1, "turned: {reason}")
     }
   }
@@ -65,5 +80,14 @@ fn run(options: Options) {
       span = paging.select(quiz.count, options.page)
       io.save_or_print(out, add => key.write(quiz, span, add))
     }
+    :mark => {
+      marked = mark_answers(quiz, options)
+      io.save_or_print(out, add => add(report.of(marked)))
+    }
   }
+}
+
+fn mark_answers(quiz: Quiz, options: Options) -> List<Mark> {
+  typed = options.answers else panic("the command line is refused without --answers")
+  marks.of(quiz, answers.read(typed.text(), quiz.count))
 }

@@ -289,3 +289,123 @@ test "a sheet's second page needs its seed" with scenarios {
     "a --page above 1 needs the --seed that's at the foot of page 1",
   )
 }
+
+test "mark has a line for each question, and then the totals" with scenarios {
+  with_tool(() => {
+    expect output_of("mark -s 7 --answers CB-DB") == """
+      1 C right (easy, 40°)
+      2 B wrong (easy, 60°): mirror image, the answer is C
+      3 blank
+      4 D wrong (hard, 160°): one arm moved, the answer is B
+      5 B right (hard, 180°)
+      Score: 2 of 5, 1 blank
+      Easy: 1 of 2
+      Medium: 0 of 1
+      Hard: 1 of 2
+      Fooled by a mirror image: 1 of 3
+      Fooled by a moved arm: 1 of 4
+
+      """
+  })
+}
+
+test "answers may be in lower case, and in groups" with scenarios {
+  with_tool(() => {
+    expect output_of("mark -s 7 -n 20 --answers 'ccbac, dadbc, -c-dc, bcbbd'") == """
+      1 C right (easy, 40°)
+      2 C right (easy, 60°)
+      3 B right (easy, 60°)
+      4 A wrong (easy, 60°): one arm moved, the answer is B
+      5 C right (easy, 60°)
+      6 D right (easy, 40°)
+      7 A wrong (easy, 60°): mirror image, the answer is C
+      8 D right (medium, 80°)
+      9 B right (medium, 100°)
+      10 C right (medium, 100°)
+      11 blank
+      12 C right (medium, 80°)
+      13 blank
+      14 D wrong (hard, 180°): mirror image, the answer is B
+      15 C wrong (hard, 140°): one arm moved, the answer is B
+      16 B right (hard, 180°)
+      17 C right (hard, 160°)
+      18 B right (hard, 160°)
+      19 B wrong (hard, 140°): mirror image, the answer is D
+      20 D wrong (hard, 140°): one arm moved, the answer is A
+      Score: 12 of 20, 2 blank
+      Easy: 5 of 7
+      Medium: 4 of 6
+      Hard: 3 of 7
+      Fooled by a mirror image: 3 of 14
+      Fooled by a moved arm: 3 of 18
+
+      """
+  })
+}
+
+test "answers may begin with a blank, and a grade that the quiz lacks has no line" with scenarios {
+  with_tool(() => {
+    expect output_of("mark -s 7 -n 3 -g hard --answers -ca") == """
+      1 blank
+      2 C right (hard, 180°)
+      3 A right (hard, 160°)
+      Score: 2 of 3, 1 blank
+      Hard: 2 of 3
+      Fooled by a mirror image: 0 of 2
+      Fooled by a moved arm: 0 of 2
+
+      """
+  })
+}
+
+test "a blank's decoys aren't counted, and a kind that was never offered still has its line"
+    with scenarios {
+  with_tool(() => {
+    expect output_of("mark -s 7 -n 8 --answers A-----D-") == """
+      1 A wrong (easy, 40°): one arm moved, the answer is C
+      2 blank
+      3 blank
+      4 blank
+      5 blank
+      6 blank
+      7 D right (hard, 140°)
+      8 blank
+      Score: 1 of 8, 6 blank
+      Easy: 0 of 3
+      Medium: 0 of 2
+      Hard: 1 of 3
+      Fooled by a mirror image: 0 of 0
+      Fooled by a moved arm: 1 of 2
+
+      """
+  })
+}
+
+test "the score counts the blanks, even if there are none, or nothing else" with scenarios {
+  (typed, line) = each(("CC", "Score: 2 of 2, 0 blank"), ("--", "Score: 0 of 2, 2 blank"))
+  with_tool(() => {
+    expect output_of("mark -s 7 -n 2 --answers {typed} -o marks.txt") == ""
+    expect (read_file("marks.txt") else panic("it was saved")).lines().has(line)
+  })
+}
+
+test "answers that can't be marked are refused" with scenarios {
+  (options, message) = each(
+    ("--answers CB-DB", "give the --seed that's at the foot of the sheet"),
+    ("-s 7", "give your --answers, such as CB-DB"),
+    ("-s 7 --answers CB-DE", "--answers takes only A to D, - for a blank, spaces and commas"),
+    ("-s 7 --answers CCBBCDCDBCCCDBBBCBDA", "--answers has 20, but --questions is 5"),
+    ("-s 7 -n 20 --answers CB-DB", "--answers has 5, but --questions is 20"),
+    ("-s 7 --answers ''", "--answers has 0, but --questions is 5"),
+  )
+  expect_refusal("mark {options}", message)
+}
+
+test "a command refuses an option that isn't its own" with scenarios {
+  (arguments, message) = each(
+    ("mark --page 1", "mark doesn't take --page"),
+    ("sheet", "sheet and key don't take --answers"),
+    ("key", "sheet and key don't take --answers"),
+  )
+  expect_refusal("{arguments} -s 7 --answers CB-DB", message)
+}

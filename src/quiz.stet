@@ -19,7 +19,7 @@ pub fn Quiz.question(self, number: Int) -> Question {
   question.make(@grade_of(number), edit rng)
 }
 
-fn Quiz.grade_of(self, number: Int) -> Grade { @grade else rising_grade(number, @count) }
+pub fn Quiz.grade_of(self, number: Int) -> Grade { @grade else rising_grade(number, @count) }
 
 // Which of the seed's streams of random numbers makes this question. Each number has one for each
 // grade when it's asked for, and another for each grade in a quiz that rises.

@@ -1,0 +1,31 @@
+// The text that `mark` prints: a line for each question, and then the totals. It's made from the
+// marks alone, which know only the grade of a blank.
+import ./grade { Grade }
+import ./marks { Mark, Total, blank_count, fooled_by, score, score_at }
+import ./quiz
+
+pub fn of(marked: [Mark]) -> Text {
+  var report = ""
+  for at, mark in marked { report.add("{at + 1} {verdict(mark)}\n") }
+
+  report.add("Score: {share(score(marked))}, {blank_count(marked)} blank\n")
+  for level in Grade.all {
+    total = score_at(marked, level)
+    if total.out_of > 0 { report.add("{level.title}: {share(total)}\n") }
+  }
+
+  report.add("Fooled by a mirror image: {share(fooled_by(marked, :mirrored))}\n")
+  report.add("Fooled by a moved arm: {share(fooled_by(marked, :moved))}\n")
+  report
+}
+
+fn verdict(mark: Mark) -> Text {
+  attempt = mark.attempt else return "blank"
+  chosen = quiz.letters[attempt.chosen]
+  turn = "({mark.grade.name}, {attempt.degrees}°)"
+  if attempt.is_right() { return "{chosen} right {turn}" }
+  answer = quiz.letters[attempt.answer]
+  "{chosen} wrong {turn}: {attempt.chosen_kind().description}, the answer is {answer}"
+}
+
+fn share(total: Total) -> Text { "{total.count} of {total.out_of}" }
