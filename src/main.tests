@@ -409,3 +409,73 @@ test "a command refuses an option that isn't its own" with scenarios {
   )
   expect_refusal("{arguments} -s 7 --answers CB-DB", message)
 }
+
+// Marks by hand from the printed key, in the ticket's words. It counts the lines for the totals.
+fn marked_by_hand(key_rows: [Row], typed: Str) -> Text {
+  var lines = List<Text>(), grades = List<Text>(), offers = List<Text>()
+  for i, row in key_rows {
+    [number, named, decoys, turn, ..] =
+      row.labels.map(label => label.words) else panic("it's a key")
+    (letter, answer) = (typed[i..i + 1], named.trim_prefix("Answer "))
+    grades.push(turn.cut(',').0)
+    if letter == "-" {
+      lines.push("{number} blank")
+      continue
+    }
+
+    offers.push(decoys)
+    lines.push(
+      if letter == answer {
+        "{number} {letter} right ({turn.lower_ascii()})"
+      } else {
+        kind = decoys.cut_text("{letter}: ").1 else panic("the key says what each decoy is")
+        "{number} {letter} wrong ({turn.lower_ascii()}): {kind.cut(',').0}, the answer is {answer}"
+      }
+    )
+  }
+
+  text = lines.join("\n")
+  var totals = "Score: {text.count("right")} of {lines.size}, {text.count("blank")} blank\n"
+  for title in ["Easy", "Medium", "Hard"] {
+    right = text.count("right ({title.lower_ascii()}")
+    if grades.has(title) {
+      totals.add("{title}: {right} of {grades.count(other => other == title)}\n")
+    }
+  }
+
+  for (name, kind) in [("a mirror image", "mirror image"), ("a moved arm", "one arm moved")] {
+    totals.add(
+      "Fooled by {name}: {text.count(kind)} of {offers.count(offer => offer.contains(kind))}\n"
+    )
+  }
+
+  "{text}\n{totals}"
+}
+
+type Pick = Int where 0 <= it <= 4
+type Picks = List<Pick> where 1 <= it.size <= 4
+
+fn as_typed(picks: Picks) -> Text { picks.map(pick => "ABCD-"[pick..pick + 1]).join("") }
+
+fn options_for(seed: u64, picks: Picks, level: Grade?) -> Text {
+  "-s {seed} -n {picks.size}" + (level.map(asked => " -g {asked.name}") else "")
+}
+
+test "mark agrees with someone who marks by hand from the key" (
+  seed: u64,
+  picks: Picks,
+  level: Grade?,
+) with scenarios {
+  set_time_limit(120s)
+  options = options_for(seed, picks, level)
+  with_tool(() => {
+    expect output_of("mark {options} --answers {as_typed(picks)}")
+      == marked_by_hand(read_page(output_of("key {options}")).rows, as_typed(picks))
+  })
+}
+
+test "a quiz that's all blank is marked the same whatever its seed" (seed: u64) with scenarios {
+  with_tool(() => {
+    expect output_of("mark -s {seed} --answers -----") == output_of("mark -s 7 --answers -----")
+  })
+}
