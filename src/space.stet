@@ -29,6 +29,8 @@ pub fn Vector.length(self) -> F64 { @dot(self).sqrt() }
 
 pub fn Vector.unit(self) -> Vector { @times(1.0 / @length()) }
 
+fn Vector.reflected(self) -> Vector { Vector { ..self, x: -@x } }
+
 // The axis has length 1. The turn is counterclockwise, seen from the axis's tip.
 pub data Turn { axis: Vector, degrees: F64 }
 
@@ -38,8 +40,8 @@ pub fn Turn.apply(self, vector: Vector) -> Vector {
   vector.times(angle.cos()).plus(@axis.cross(vector).times(angle.sin())).plus(along)
 }
 
-// Where a shape's own three axes point. A pose is only made by turning `face_on`, so it never
-// mirrors the shape.
+// Where a shape's own three axes point. Every pose is some turn of `face_on`, so it never mirrors
+// the shape.
 pub type Pose { pub readonly x: Vector, pub readonly y: Vector, pub readonly z: Vector }
 
 pub const face_on = Pose {
@@ -67,6 +69,12 @@ pub fn Pose.after(self, rotation: Rotation) -> Pose {
   x = @place(rotation.x_to.step())
   y = @place(rotation.y_to.step())
   Pose { x, y, z: x.cross(y) }
+}
+
+// The pose in which a shape's mirror image looks like this pose's picture, reflected left to right.
+// It reflects both the shape's x and the viewer's, and two reflections make a turn.
+pub fn Pose.mirrored(self) -> Pose {
+  Pose { x: @x.reflected().times(-1.0), y: @y.reflected(), z: @z.reflected() }
 }
 
 // The size of the one turn that takes this pose to the other, from 0 to 180.
