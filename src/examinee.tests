@@ -74,14 +74,15 @@ pub fn Chain.cubes(self) -> List<Vector> {
   cubes
 }
 
-fn Chain.from_each_end(self) -> List<Chain> {
+pub fn Chain.from_each_end(self) -> List<Chain> {
   [self, Chain { steps: @steps.reversed().map(step => step.times(-1.0)) }]
 }
 
-fn Chain.without_first_arm(self) -> Chain {
-  bend = @steps.find_where(step => step.dot(@steps[0]) < 0.5) else panic("a chain has a bend")
-  Chain { steps: @steps[bend..] }
+pub fn Chain.first_bend(self) -> Int {
+  @steps.find_where(step => step.dot(@steps[0]) < 0.5) else panic("a chain has a bend")
 }
+
+fn Chain.without_first_arm(self) -> Chain { Chain { steps: @steps[@first_bend()..] } }
 
 pub fn Chain.frame(self) -> List<Vector> {
   second = @without_first_arm().steps[0]
@@ -89,7 +90,7 @@ pub fn Chain.frame(self) -> List<Vector> {
 }
 
 // Directions for walking along the chain, which don't depend on how it's turned.
-fn Chain.moves(self) -> List<Move> {
+pub fn Chain.moves(self) -> List<Move> {
   frame = @frame()
   @steps.map(
     step => (step.dot(frame[0]).round(), step.dot(frame[1]).round(), step.dot(frame[2]).round())

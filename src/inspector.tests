@@ -1,6 +1,6 @@
 // Checks a figure as it's drawn against the solid that it's meant to show. It works out for itself
 // which faces are in front. Only the areas come from the program's polygon module.
-import ./examinee { Chain }
+import ./examinee { Chain, read_chain }
 import ./polygon { Point, Polygon }
 import ./printout { Color, Figure, Patch, bounds_of }
 import ./space { Vector }
@@ -147,4 +147,27 @@ pub fn inspect(figure: Figure, chain: Chain, scale: F64) -> Inspection {
 
   facing_area = sides.sum(side => max(side.normal.z, 0.0))
   Inspection { sightings, hidden_area: facing_area - sightings.sum(seen => seen.shown_area) }
+}
+
+// Each limit here is the sheet's in NOTES.md, less what the SVG's rounding can take off it.
+pub fn expect_a_clear_view(figure: Figure, scale: F64) {
+  chain = read_chain(figure)
+  seen = inspect(figure, chain, scale)
+  for cube in 0..=chain.steps.size { expect seen.area_of(cube) > 0.345 }
+  expect seen.hidden_area < 1.02
+  expect chain.frame().all(axis => axis.z.abs() > 0.295)
+  expect_no_false_joint(chain)
+}
+
+// Two cubes that look as if they share a face really do.
+fn expect_no_false_joint(chain: Chain) {
+  cubes = chain.cubes()
+  for axis in chain.frame() {
+    for cube in cubes {
+      for other in cubes {
+        gap = cube.plus(axis).to(other)
+        if gap.length() > 0.5 { expect gap.x.hypot(gap.y) > 0.19 }
+      }
+    }
+  }
 }

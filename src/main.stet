@@ -5,6 +5,7 @@ import ./answers
 import ./grade { Grade }
 import ./key
 import ./marks { Mark }
+import ./mistakes
 import ./paging { PageNumber }
 import ./quiz { Count, Quiz }
 import ./report
@@ -27,13 +28,14 @@ data Options {
     seed is not none or (page else 1) == 1,
     "a --page above 1 needs the --seed that's at the foot of page 1",
     command != :mark or page is none, "mark doesn't take --page",
-    command == :mark or answers is none, "sheet and key don't take --answers",
-    command != :mark or answers is not none, "give your --answers, such as CB-DB"
+    command is :mark | :mistakes or answers is none, "sheet and key don't take --answers",
+    command is :sheet | :key or answers is not none, "give your --answers, such as CB-DB"
 
 type Command =
-  | sheet  // draw the questions, as SVG
-  | key    // draw each shape turning to meet its answer, as SVG
-  | mark   // mark your --answers and add up the score, as text
+  | sheet     // draw the questions, as SVG
+  | key       // draw each shape turning to meet its answer, as SVG
+  | mark      // mark your --answers and add up the score, as text
+  | mistakes  // draw how each wrong answer differs from the first shape, as SVG
 
 Options is cli.Cli {
   command as "COMMAND",
@@ -83,6 +85,11 @@ fn run(options: Options) {
     :mark => {
       marked = mark_answers(quiz, options)
       io.save_or_print(out, add => add(report.of(marked)))
+    }
+    :mistakes => {
+      found = mistakes.among(mark_answers(quiz, options))
+      span = paging.select(found.size, options.page)
+      io.save_or_print(out, add => mistakes.write(quiz, found, span, add))
     }
   }
 }

@@ -157,7 +157,8 @@ fn check_layout(page: Page) {
   if page.rows.size <= 5 { expect page.height <= 4.0 * 275.0 }
   [title, instructions, footer] = page.labels else panic("a page has a heading and a footer")
   expect title.top() < -margin and instructions.top() < title.bottom()
-  expect -page.rows[0].top < instructions.bottom() and margin - page.height < footer.bottom()
+  expect (page.rows.first().map(row => -row.top) else footer.top()) < instructions.bottom()
+  expect margin - page.height < footer.bottom()
   for i, row in page.rows {
     check_row_layout(row, page.width, (page.rows.get(i + 1)?.top else -footer.top()) - row.top)
   }
@@ -166,7 +167,9 @@ fn check_layout(page: Page) {
 // Nothing leaves its row, and no picture runs into another picture, a circle or any words.
 fn check_row_layout(row: Row, width: F64, height: F64) {
   expect row.labels.all(label => -height < label.bottom() and label.top() < 0.0)
-  expect row.lines.all(line => line.points.all(point => -height < point.y <= 0.0))
+  expect (row.lines + row.dashed_lines).all(
+    line => line.points.all(point => -height < point.y <= 0.0)
+  )
   expect row.circles.all(circle => -height < circle.center.y - circle.radius)
   var used = 0.0
   for figure in row.figures {
@@ -398,7 +401,7 @@ test "answers that can't be marked are refused" with scenarios {
     ("-s 7 -n 20 --answers CB-DB", "--answers has 5, but --questions is 20"),
     ("-s 7 --answers ''", "--answers has 0, but --questions is 5"),
   )
-  expect_refusal("mark {options}", message)
+  expect_refusal("{each("mark", "mistakes")} {options}", message)
 }
 
 test "a command refuses an option that isn't its own" with scenarios {
@@ -477,5 +480,54 @@ test "mark agrees with someone who marks by hand from the key" (
 test "a quiz that's all blank is marked the same whatever its seed" (seed: u64) with scenarios {
   with_tool(() => {
     expect output_of("mark -s {seed} --answers -----") == output_of("mark -s 7 --answers -----")
+  })
+}
+
+const twenty_answers = "-s 7 -n 20 --answers 'ccbac, dadbc, -c-dc, bcbbd'"
+
+fn numbers_on(page: Page) -> List<Text> { page.rows.map(row => row.labels[0].words) }
+
+test "mistakes has a row for each wrong answer, and pages of five of those" with scenarios {
+  with_tool(() => {
+    whole = read_page(output_of("mistakes {twenty_answers}"))
+    expect numbers_on(whole) == ["4", "7", "14", "15", "19", "20"]
+    check_layout(whole)
+    for number in 1..=2 {
+      expect output_of("mistakes {twenty_answers} --page {number} -o mistakes.svg") == ""
+      page = read_page(read_file("mistakes.svg") else panic("it was saved"))
+      check_page(page, whole.rows, number)
+      expect page.labels[2].words
+        == "Page {number} of 2. For the questions, run: turned sheet --seed 7 --questions 20"
+    }
+  })
+}
+
+test "with no wrong answers, mistakes says so on one page" with scenarios {
+  options = "--answers {each("CC", "C-", "--")} {each("", "--page 1")}"
+  with_tool(() => {
+    page = read_page(output_of("mistakes -s 7 -n 2 {options}"))
+    expect page.rows.is_empty() and page.labels[1].words == "You have no wrong answers."
+    check_layout(page)
+  })
+}
+
+test "a page past the last mistake is refused, though the quiz has more" with scenarios {
+  (options, last) =
+    each(("{twenty_answers} --page 3", 2), ("-s 7 -n 6 --answers CC---- --page 2", 1))
+  expect_refusal("mistakes {options}", "--page is past the last page, which is {last}")
+}
+
+test "mistakes draws just what mark calls wrong" (seed: u64, picks: Picks, level: Grade?)
+    with scenarios {
+  set_time_limit(120s)
+  options = "{options_for(seed, picks, level)} --answers {as_typed(picks)}"
+  with_tool(() => {
+    wrong = output_of("mark {options}")
+      .lines()
+      .filter(line => line.contains("wrong"))
+      .map(line => "{line.cut(' ').0}")
+    page = read_page(output_of("mistakes {options}"))
+    expect numbers_on(page) == wrong
+    check_layout(page)
   })
 }

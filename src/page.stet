@@ -1,5 +1,5 @@
-// The frame around the sheet and the key: a title, a row for each question and a footer. A unit is
-// a quarter of a millimeter, and five rows make a page of 210 by 275 mm, which fits A4 and Letter.
+// The frame around the sheet, the key and the mistakes: a title, rows and a footer. A unit is a
+// quarter of a millimeter, and five rows make a page of 210 by 275 mm, which fits A4 and Letter.
 import io
 import markup
 import ./paging { Span }

@@ -18,6 +18,7 @@ pub data Row {
   figures: List<Figure> = [],
   labels: List<Label> = [],
   lines: List<Line> = [],
+  dashed_lines: List<Line> = [],
   circles: List<Circle> = [],
   // The markup of all but the figures.
   frame: Text = "",
@@ -124,6 +125,7 @@ fn read_label(line: Str) -> Label? {
 }
 
 const line_pattern = `<polyline points="*" fill="none" stroke="#*" stroke-width="*"/>`
+const dashed_pattern = `<polyline points="*" fill="none" stroke="#*" stroke-dasharray="5 5"/>`
 const circle_pattern = `<circle cx="*" cy="*" r="*" fill="none" stroke="*"/>`
 
 // Each of these reads from just after its group's opening tag, to the end of the group.
@@ -151,6 +153,8 @@ fn read_row(top: F64, edit lines: Deque<Str>) -> Row {
       row.labels.push(label)
     } else if fields(line, line_pattern) is some([points, color, _]) {
       row.lines.push(Line { points: read_points(points), color: read_color(color) })
+    } else if fields(line, dashed_pattern) is some([points, color]) {
+      row.dashed_lines.push(Line { points: read_points(points), color: read_color(color) })
     } else {
       some([x, y, radius, _]) = fields(line, circle_pattern) else panic("that isn't part of a row")
       row.circles.push(Circle { center: place(x, y), radius: number(radius) })

@@ -1,5 +1,5 @@
-import ./examinee { Chain, read_chain, read_scale }
-import ./inspector { inspect }
+import ./examinee { read_chain, read_scale }
+import ./inspector { expect_a_clear_view }
 import ./printout { Page, Row, read_page }
 
 fn sheet_for(seed: u64, count: quiz.Count, grade: Grade? = none) -> Page {
@@ -27,15 +27,7 @@ test "nothing but its shape marks the answer out" (seed: u64) {
 
 // Each limit here is the one in NOTES.md, less what the SVG's rounding can take off it.
 fn check_pictures(row: Row) {
-  scale = read_scale(row.figures[0])
-  for figure in row.figures {
-    chain = read_chain(figure)
-    seen = inspect(figure, chain, scale)
-    for cube in 0..=chain.steps.size { expect seen.area_of(cube) > 0.345 }
-    expect seen.hidden_area < 1.02
-    expect chain.frame().all(axis => axis.z.abs() > 0.295)
-    expect_no_false_joint(chain)
-  }
+  for figure in row.figures { expect_a_clear_view(figure, read_scale(row.figures[0])) }
 
   // Two choices of one shape are 30 degrees apart, and 25 however the paper is turned, whichever
   // way around they're compared.
@@ -49,19 +41,6 @@ fn check_pictures(row: Row) {
     .frame()
     .map(axis => axis.times(if axis.y < 0.0 { -1.0 } else { 1.0 }))
   expect upward.any(axis => axis.x.abs() < 0.005 and 14.5 < axis.z.asin().to_degrees() < 35.5)
-}
-
-// Two cubes that look as if they share a face really do.
-fn expect_no_false_joint(chain: Chain) {
-  cubes = chain.cubes()
-  for axis in chain.frame() {
-    for cube in cubes {
-      for other in cubes {
-        gap = cube.plus(axis).to(other)
-        if gap.length() > 0.5 { expect gap.x.hypot(gap.y) > 0.19 }
-      }
-    }
-  }
 }
 
 test "a row's pictures are true, clear and to one scale, and the first is upright" (seed: u64) {

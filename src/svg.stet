@@ -1,4 +1,4 @@
-// The pieces of SVG that the sheet and the key share. Here y points down.
+// The pieces of SVG that the pages share. Here y points down.
 import markup
 
 pub const ink = "#1f2933"
@@ -24,4 +24,8 @@ pub fn text(x: F64, y: F64, font: Font, words: Str) -> Html {
 
 pub fn line(points: [Text], color: Str, width: F64) -> Html {
   "<polyline points=\"{points.join(" ")}\" fill=\"none\" stroke=\"{color}\" stroke-width=\"{number(width)}\"/>\n"
+}
+
+pub fn dashed_line(points: [Text]) -> Html {
+  "<polyline points=\"{points.join(" ")}\" fill=\"none\" stroke=\"{faint_ink}\" stroke-dasharray=\"5 5\"/>\n"
 }

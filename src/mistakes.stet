@@ -1,0 +1,145 @@
+// Draws a row for each wrong answer, which shows how the choice differs from the reference.
+import io
+import markup
+import ./answers { Letter }
+import ./chain
+import ./comparison
+import ./figure { Paint }
+import ./lineup { Choice }
+import ./marks { Mark }
+import ./page
+import ./paging { Span }
+import ./question { Question }
+import ./quiz { Quiz }
+import ./shape { Shape }
+import ./svg { Box, Font }
+import ./view { View }
+
+pub data Mistake { number: Int, chosen: Letter }
+
+pub fn among(marked: [Mark]) -> List<Mistake> {
+  var found = List<Mistake>()
+  for at, mark in marked {
+    if mark.attempt is some(attempt) and not attempt.is_right() {
+      found.push(Mistake { number: at + 1, chosen: attempt.chosen })
+    }
+  }
+
+  found
+}
+
+pub fn write(quiz: Quiz, found: [Mistake], span: Span, add: fn([u8]) fails io.Error) {
+  labels = page.Labels {
+    title: "Turned or Mirrored: your mistakes",
+    instructions: if found.is_empty() {
+      "You have no wrong answers."
+    } else {
+      "Compare the first two pictures to see how your choice differs. The same arm is red in all four."
+    },
+    // The key would give the blanks away.
+    footer: "For the questions, run: turned sheet {quiz.options()}",
+  }
+
+  page.write(span, labels, at => {
+    Mistake { number, chosen } = found[at]
+    page.Row { number, contents: draw_row(quiz.question(number), chosen) }
+  }, add)
+}
+
+const column_width = 190.0
+const outline_width = 1.0
+
+fn column(index: Int) -> Box {
+  Box { left: page.left + column_width * F64(index) + 10.0, top: 26.0, width: 170.0, height: 136.0 }
+}
+
+fn draw_row(question: Question, chosen: Letter) -> Html {
+  decoy = question.lineup.choices[chosen]
+  compared = comparison.of(question.reference, decoy)
+  heading = "You chose {quiz.letters[chosen]}: {decoy.kind.description}"
+  note_font = Font { size: 12, color: svg.faint_ink }
+  grade = "{question.grade().title}, {question.degrees}°"
+  var parts: List<Html> = [
+    svg.text(page.left + 80.0, 19.0, Font { size: 15, weight: 700 }, heading),
+    svg.text(page.right, 18.0, Font { ..note_font, anchor: :end }, grade),
+    draw_panels(panels(question, chosen, compared)),
+  ]
+  if compared.is_from_another_side {
+    note = "The first two are seen from another side, to keep them clear."
+    parts.push(svg.text(page.left + 316.0, 18.0, note_font, note))
+  }
+
+  if decoy.kind == :mirrored {
+    mirror = page.left + column_width
+    parts.push(svg.dashed_line([svg.point(mirror, 26.0), svg.point(mirror, 162.0)]))
+  }
+
+  Html.join(parts)
+}
+
+// `is_red` has an item for each cube of the view's shape.
+data Panel { view: View, is_red: List<Bool>, body: Paint, caption: Text }
+
+fn panels(question: Question, chosen: Letter, compared: comparison.Comparison) -> List<Panel> {
+  (mine, right) = (quiz.letters[chosen], quiz.letters[question.lineup.answer])
+  (in_reference, in_decoy) = red_arms(question.reference.shape, question.lineup.choices[chosen])
+  [
+    Panel {
+      view: compared.reference,
+      is_red: in_reference,
+      body: figure.amber,
+      caption: "The first shape",
+    },
+    Panel {
+      view: compared.decoy,
+      is_red: in_decoy,
+      body: figure.blue,
+      caption: "Your {mine}, turned",
+    },
+    Panel {
+      view: question.choices[chosen],
+      is_red: in_decoy,
+      body: figure.blue,
+      caption: "Your {mine}, as on the sheet",
+    },
+    Panel {
+      view: question.choices[question.lineup.answer],
+      is_red: in_reference,
+      body: figure.blue,
+      caption: "Answer {right}, as on the sheet",
+    },
+  ]
+}
+
+// Which cubes are red in the reference, and which in the decoy.
+fn red_arms(reference: Shape, decoy: Choice) -> (List<Bool>, List<Bool>) {
+  if decoy.kind == :mirrored {
+    bend = chain.first_bend(reference)
+    as_in_the_key = List.filled_by(reference.cubes.size, cube => cube < bend)
+    return (as_in_the_key, as_in_the_key)
+  }
+
+  // The two may list their cubes from opposite ends, so this goes by their cells.
+  (
+    reference.cubes.map(cell => not decoy.shape.cubes.has(cell)),
+    decoy.shape.cubes.map(cell => not reference.cubes.has(cell)),
+  )
+}
+
+fn draw_panels(shown: [Panel]) -> Html {
+  pictures = shown.map(panel => panel.view.picture())
+  scale = figure.shared_scale(pictures, column(0))
+  var parts = List<Html>()
+  for i, panel in shown {
+    box = column(i)
+    parts.push(figure.draw(pictures[i], box, scale, outline_width, cube => if panel.is_red[cube] {
+      figure.red
+    } else {
+      panel.body
+    }))
+
+    parts.push(svg.text(box.center_x(), 180.0, Font { size: 12, anchor: :middle }, panel.caption))
+  }
+
+  Html.join(parts)
+}

@@ -1,0 +1,113 @@
+import ./examinee { Chain, read_chain, read_scale }
+import ./inspector { expect_a_clear_view, inspect }
+import ./key
+import ./printout { Figure, Page, Row, read_page }
+import ./sheet
+import ./space
+import ./grade
+
+fn page_of(draw: fn(fn([u8]) fails io.Error) fails io.Error) -> Page {
+  var drawn = List<u8>()
+  draw(bytes => drawn.extend(bytes))
+  read_page(drawn.utf8() else panic("SVG is text"))
+}
+
+// Reads a chain so that it starts with its red cubes, which have to be a whole end arm and no more.
+fn read_from_the_red_end(figure: Figure, body: printout.Hue) -> Chain {
+  drawn = read_chain(figure)
+  [walked] = drawn.from_each_end().filter(walked => {
+    inspect(figure, walked, read_scale(figure)).sightings
+      .all(seen => seen.color.hue() == if seen.cube < walked.first_bend() { :red } else { body })
+  }) else panic("one end arm is red")
+
+  walked
+}
+
+fn are_alike(a: [space.Vector], b: [space.Vector]) -> Bool {
+  a.size == b.size and every i, step in a { step.to(b[i]).length() < 0.01 }
+}
+
+fn stands_like(figure: Figure, other: Figure) -> Bool {
+  (read_chain(figure).turn_to(read_chain(other)) else 180.0) < 0.5
+}
+
+const another_side = "The first two are seen from another side, to keep them clear."
+
+// Compares a row with the question's rows on the sheet and in the key.
+fn check_row(row: Row, asked: Row, answered: Row, chosen: Letter) {
+  [first, turned, mine, right] = row.figures else panic("a row has four pictures")
+  for figure in row.figures { expect_a_clear_view(figure, read_scale(first)) }
+
+  letter = asked.caption(asked.figures[chosen + 1])
+  answer = asked.figures[1..].first_where(figure => answered.says("Answer {asked.caption(figure)}"))
+    else panic("the key names a choice")
+  expect row.figures.map(figure => row.caption(figure)) == [
+    "The first shape",
+    "Your {letter}, turned",
+    "Your {letter}, as on the sheet",
+    "Answer {asked.caption(answer)}, as on the sheet",
+  ]
+  expect stands_like(mine, asked.figures[chosen + 1]) and stands_like(right, answer)
+  expect stands_like(first, asked.figures[0]) != row.says(another_side)
+
+  // Walked from their red ends, pictures 1 and 4 are one shape, and so are 2 and 3.
+  reference = read_from_the_red_end(first, :amber)
+  decoy = read_from_the_red_end(turned, :blue)
+  expect reference.moves() == read_from_the_red_end(right, :blue).moves()
+  expect decoy.moves() == read_from_the_red_end(mine, :blue).moves()
+  if answered.labels.any(label => label.words.contains("{letter}: mirror image")) {
+    expect row.says("You chose {letter}: mirror image")
+    expect are_alike(decoy.steps, reference.in_a_mirror().steps)
+    expect are_alike(reference.steps, read_from_the_red_end(answered.figures[0], :amber).steps)
+    expect_a_mirror_between(row, first, turned)
+  } else {
+    expect row.says("You chose {letter}: one arm moved") and row.dashed_lines.is_empty()
+    bend = reference.first_bend()
+    expect decoy.first_bend() == bend and decoy.steps[0].dot(reference.steps[0]) < 0.5
+    expect are_alike(decoy.steps[bend..], reference.steps[bend..])
+  }
+}
+
+fn expect_a_mirror_between(row: Row, first: Figure, second: Figure) {
+  [line] = row.dashed_lines else panic("there's one mirror")
+  [top, bottom] = line.points else panic("it's straight")
+  (left, right) = (first.bounds(), second.bounds())
+  expect top.x == bottom.x and top.y >= left.top and bottom.y <= left.bottom
+  expect left.right < top.x and (left.right + right.left - 2.0 * top.x).abs() < 0.05
+  expect (left.top - right.top).abs() < 0.05
+}
+
+// Tries each wrong choice of each question, and returns the rows.
+fn check_every_mistake(asked: Quiz) -> List<Row> {
+  whole = paging.select(asked.count, none)
+  on_sheet = page_of(add => sheet.write(asked, whole, add)).rows
+  in_key = page_of(add => key.write(asked, whole, add)).rows
+  var found = List<Mistake>()
+  for chosen in 0..4 {
+    found.append(among(marks.of(asked, List.filled(asked.count, some(chosen)))))
+  }
+
+  span = paging.select(found.size, none)
+  rows = page_of(add => write(asked, found, span, add)).rows
+  expect rows.size == 3 * asked.count
+  for i, mistake in found {
+    expect rows[i].says("{mistake.number}")
+    check_row(rows[i], on_sheet[mistake.number - 1], in_key[mistake.number - 1], mistake.chosen)
+  }
+
+  rows
+}
+
+test "a row shows my choice beside the first shape, then as on the sheet, with one arm red" (
+  seed: u64,
+  level: grade.Grade,
+) {
+  set_time_limit(120s)
+  _ = check_every_mistake(Quiz { seed, count: 1, grade: level })
+}
+
+test "so do the rows of a long quiz, some of which are seen from another side" {
+  set_time_limit(120s)
+  expect check_every_mistake(Quiz { seed: 7, count: 20, grade: none })
+    .any(row => row.says(another_side))
+}
