@@ -13,11 +13,24 @@ import ./question { Question }
 import ./quiz { Quiz }
 import ./shape { Shape }
 import ./svg { Box, Font }
-import ./view { View }
+import ./view { View, is_fit_for_the_sheet }
 
 pub data Mistake { number: Int, chosen: Letter }
 
+spec fn is_wrong(mark: Mark, chosen: Letter) -> Bool {
+  mark.attempt is some(attempt) and attempt.chosen == chosen and chosen != attempt.answer
+}
+
 pub fn among(marked: [Mark]) -> List<Mistake> {
+  // Every wrong answer is listed once, in order, and no blank or right one is.
+  claim every mistake in result {
+    1 <= mistake.number <= marked.size and is_wrong(marked[mistake.number - 1], mistake.chosen)
+  }
+
+  claim every i in 1..result.size { result[i - 1].number < result[i].number }
+  claim result.size
+    == marked.count(mark => mark.attempt is some(attempt) and attempt.chosen != attempt.answer)
+
   var found = List<Mistake>()
   for at, mark in marked {
     if mark.attempt is some(attempt) and not attempt.is_right() {
@@ -29,6 +42,11 @@ pub fn among(marked: [Mark]) -> List<Mistake> {
 }
 
 pub fn write(quiz: Quiz, found: [Mistake], span: Span, add: fn([u8]) fails io.Error) {
+  // No other question is even made, so nothing can give a blank away.
+  claim before Quiz.question(_, made) {
+    any mistake in found { mistake.number == made }
+  }
+
   labels = page.Labels {
     title: "Turned or Mirrored: your mistakes",
     instructions: if found.is_empty() {
@@ -53,7 +71,18 @@ fn column(index: Int) -> Box {
   Box { left: page.left + column_width * F64(index) + 10.0, top: 26.0, width: 170.0, height: 136.0 }
 }
 
+spec fn shows_the_mistake(shown: [Panel], question: Question, chosen: Letter) -> Bool {
+  shown.size == 4
+    and shown[0].view.shape == question.reference.shape
+    and shown[1].view.shape == question.choices[chosen].shape
+    and identical(shown[2].view, question.choices[chosen])
+    and identical(shown[3].view, question.choices[question.lineup.answer])
+    and every panel in shown { is_fit_for_the_sheet(panel.view) }
+}
+
 fn draw_row(question: Question, chosen: Letter) -> Html {
+  claim before draw_panels(shown) { shows_the_mistake(shown, question, chosen) }
+
   decoy = question.lineup.choices[chosen]
   compared = comparison.of(question.reference, decoy)
   heading = "You chose {quiz.letters[chosen]}: {decoy.kind.description}"
