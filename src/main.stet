@@ -12,15 +12,18 @@ import ./report
 import ./sheet
 
 // Makes mental rotation questions. The same options always give the same questions.
+// key, mark and mistakes need the sheet's --seed, and the same --questions and --grade.
+// mark and mistakes need --answers too, and give nothing away about a blank but its grade.
 data Options {
   command: Command,
   seed: u64?,            // which questions to make; a sheet without one gets a new seed
   questions: Count = 5,  // how many; five fill a page of A4 or Letter
   grade: Grade?,         // one grade for them all, instead of rising from easy to hard
-  // draw only the Pth five rows, to fit A4 or Letter; a sheet needs --seed after page 1
-  // for mark: A to D in either case for each question, or - for a blank; spaces and commas are
-  // ignored
+  // for mark and mistakes: A to D in either case for each question in order, or - for a blank;
+  // spaces and commas are ignored
   answers: cli.AnyText?,
+  // draw only the Pth five rows of a sheet, key or mistakes, to fit A4 or Letter; a sheet needs
+  // --seed after page 1
   page: PageNumber?,
   out: cli.File?,  // where to save it, instead of printing it
 }

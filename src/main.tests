@@ -531,3 +531,17 @@ test "mistakes draws just what mark calls wrong" (seed: u64, picks: Picks, level
     check_layout(page)
   })
 }
+
+test "the help says how to print by pages, mark answers and see mistakes" with scenarios {
+  with_tool(() => {
+    help = output_of("--help").words().list().join(" ")
+    for words in [
+      "mark mark your --answers",
+      "mistakes draw how each wrong answer differs",
+      "--answers LETTERS for mark and mistakes: A to D",
+      "--page P draw only the Pth five rows",
+    ] {
+      expect help.contains(words)
+    }
+  })
+}
