@@ -36,3 +36,21 @@ done
 "$PROGRAM" sheet --seed 18446744073709551615 --questions 4294967295 | head -n 2000 > start.svg
 grep -q 'viewBox="0 0 840 824633720780"' start.svg
 test "$(grep -c 'class="question"' start.svg)" -ge 5
+
+# Without --page, a sheet and a key are byte for byte what they were before there were pages.
+test "$("$PROGRAM" sheet --seed 7 --questions 20 | cksum)" = '865698805 208867'
+test "$("$PROGRAM" key --seed 7 --questions 20 | cksum)" = '3189580947 271065'
+
+# The key's own answers get full marks, and each wrong one gets a row.
+"$PROGRAM" key --seed 2 --questions 200 | sed -n 's/.*>Answer \(.\)<.*/\1/p' | tr -d '\n' > right
+"$PROGRAM" mark --seed 2 --questions 200 --answers "$(cat right)" > marks.txt
+grep -qx 'Score: 200 of 200, 0 blank' marks.txt
+"$PROGRAM" mistakes --seed 2 --questions 200 --answers "$(tr ABCD BCDA < right)" > mistakes.svg
+test "$(grep -c '>You chose ' mistakes.svg)" = 200
+
+# These answers are about as long as Linux lets an argument be. Blanks take no time.
+long="$(head -c 130999 /dev/zero | tr '\0' -)A"
+"$PROGRAM" mark --seed 1 --questions 131000 --answers "$long" > marks.txt
+grep -qx 'Score: 0 of 131000, 130999 blank' marks.txt
+"$PROGRAM" mistakes --seed 1 --questions 131000 --answers "$long" --page 1 > mistakes.svg
+grep -q '>131000<' mistakes.svg
