@@ -11,7 +11,7 @@ Build it with `stet release -o out/turned`, and then:
     out/turned sheet --grade hard --questions 20 > hard.svg
 
 Open the files in a browser to view or print them. Five questions take 210 by 275 mm, which fits a
-page of A4 or US Letter. More make one taller page, so to print more, make several sheets.
+page of A4 or US Letter. More make one taller page, so to print more, use `--page`.
 
 Without `--seed` you get new questions each time, and the foot of the sheet has the command for its
 key. A key needs all the same options as its sheet, and has to come from the same version of the
@@ -27,6 +27,49 @@ Every wrong choice is made from the first shape, so comparing the four choices w
 usually finds the answer, even without looking at that shape. That takes mental rotation too.
 
 It exits with 2 for a wrong option, and with 1 if it can't save the file.
+
+## Sitting a test of twenty
+Choose a seed, and print the test five questions to a page:
+
+    for page in 1 2 3 4; do
+      out/turned sheet -s 7 -n 20 --page $page -o sheet-$page.svg
+    done
+
+Then mark it, with the same options. Give a letter from A to D for each question, in either case, or
+`-` for a blank. Spaces and commas are ignored.
+
+    out/turned mark -s 7 -n 20 --answers "ccbac, dadbc, -c-dc, bcbbd"
+
+    1 C right (easy, 40°)
+    …
+    11 blank
+    …
+    20 D wrong (hard, 140°): one arm moved, the answer is A
+    Score: 12 of 20, 2 blank
+    Easy: 5 of 7
+    Medium: 4 of 6
+    Hard: 3 of 7
+    Fooled by a mirror image: 3 of 14
+    Fooled by a moved arm: 3 of 18
+
+The last two lines count only the questions that you answered and that offered such a decoy. Now see
+why those six answers were wrong:
+
+    out/turned mistakes -s 7 -n 20 --answers "ccbac, dadbc, -c-dc, bcbbd" -o mistakes.svg
+
+Each wrong answer gets a row of four pictures, with the same end arm red in all of them:
+
+1. The first shape.
+2. Your choice, turned to make the difference plain. A mirror image faces picture 1 across a dashed
+   line. With a moved arm, it stands as picture 1 does, so that only the red arm differs.
+3. Your choice, as on the sheet.
+4. The answer, as on the sheet.
+
+If picture 2 wouldn't be clear, the first two are seen from another side, and the row says so.
+
+To print the six rows, add `--page 1` and then `--page 2`. The key has pages too, as in
+`out/turned key -s 7 -n 20 --page 3`. The key shows every answer, but `mark` and `mistakes` give away
+nothing about a blank except its grade, so you can mark half a test and carry on.
 
 ## What's proved
 The proofs are about shapes, poses and which of them each drawing is given. They stop before a
@@ -49,15 +92,28 @@ view's faces are worked out, and before any SVG is written.
   streams of random numbers. That they're made from those, and come out unrelated, is only tested.
 - A row of the sheet is drawn from the grade and the faces of its five pictures alone, so it can't
   depend on which choice is recorded as the answer.
+- An answer is marked right exactly when it's the recorded one, and so exactly when its shape matches
+  the reference. Reading the letters that you typed is only tested.
+- The right, blank and fooled counts add up to the number of questions, and the grades' counts add up
+  to the score. Writing the marks and totals out as text is only tested.
+- A blank's mark holds only its grade, and is worked out without making its question. The list of
+  mistakes has each wrong answer once, in order, and nothing else. Drawing it makes no other question.
+- A mistake's first two pictures are views of the reference and of the shape that you chose, and the
+  other two are the sheet's views of your choice and the answer. Picture 2 has picture 1's pose, or
+  for a mirror image the reflected one, and picture 1 has the sheet's pose whenever both are clear
+  that way. The arithmetic of that reflection is only tested.
+- The rows picked for page P are the Pth five. A page above 1 is past the last exactly when it would
+  have none.
 
 ## What's checked on every view
-A view that fails these checks is rejected. It's proved that no question has a view that skipped
-them, and the claims spell out the limits on areas, edge-on sides and angles. Measuring the areas and
-angles, and finding cubes that line up, are only tested.
+A view that fails these checks is rejected. It's proved that no question or mistake has a view that
+skipped them, and the claims spell out the limits on areas, edge-on sides and angles. Measuring the
+areas and angles, and finding cubes that line up, are only tested.
 
 - On the sheet and in the key, each cube shows at least a fifth of a face's area.
-- On the sheet, each cube shows at least 0.35 of a face, arms hide at most one face's area of each
-  other, no side is nearly edge on, and no two cubes line up so as to look joined.
+- On the sheet and in all four pictures of a mistake, each cube shows at least 0.35 of a face, arms
+  hide at most one face's area of each other, no side is nearly edge on, and no two cubes line up so
+  as to look joined.
 - However the paper is turned, the answer is at least 25° from the reference, and two mirrored decoys
   are at least 25° from each other, even if the shape is symmetric.
 
@@ -72,6 +128,9 @@ angles, and finding cubes that line up, are only tested.
   `--grade`, a longer quiz begins with a shorter one's questions.
 - That two sample seeds keep their answers, and one of them at each grade too.
 - That the search for a question ends. It takes about a hundredth of a second.
+- That there's always another side from which a mistake's first two pictures are clear. The test tries
+  every chain that can be grown, with each of its decoys.
+- What `mark` prints, against marking by hand from the printed key, and what each command refuses.
 - The SVG, by tests that see only what's printed. They read it themselves, and no browser draws it.
   - They rebuild each shape from its polygons, solve the question, measure the turn, and compare what
     they find with the key, going by the letter under each choice.
@@ -81,4 +140,7 @@ angles, and finding cubes that line up, are only tested.
     above hold, and some of each cube's color is left between the outlines.
   - The four choices are all blue, and two of one shape are at least 30° apart. The reference is
     upright. A row's pictures have one scale, and don't run into each other or off the page.
-  - Five questions fit in 210 by 275 mm, with the heading above them and the footer below.
+  - They compare each mistake with the sheet and the key, and expect the reflection about its dashed
+    line or just the one arm moved, with the same arm red in all four pictures.
+  - A page has the rows of the whole. Without `--page`, a sample sheet and key keep their checksums.
+  - Five rows fit in 210 by 275 mm, with the heading above them and the footer below.
