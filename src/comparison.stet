@@ -26,6 +26,10 @@ spec fn compares(reference: View, decoy: View, kind: Kind) -> Bool {
     )
 }
 
+spec fn is_clear_in(shape: Shape, pose: Pose) -> Bool {
+  view.of(shape, pose) is some(seen) and is_fit_for_the_sheet(seen)
+}
+
 // `on_sheet` is the reference, as the sheet shows it.
 pub fn of(on_sheet: View, decoy: Choice) -> Comparison {
   claim result.reference.shape == on_sheet.shape and result.decoy.shape == decoy.shape
@@ -51,6 +55,9 @@ pub fn of(on_sheet: View, decoy: Choice) -> Comparison {
 
 // A moved arm leaves the other cubes in their cells, so the same pose draws them just as before.
 fn clear_pair(reference: Shape, decoy: Choice, pose: Pose) -> (View, View)? {
+  claim (result is not none)
+    == (is_clear_in(reference, pose)
+      and is_clear_in(decoy.shape, if decoy.kind == :mirrored { pose.mirrored() } else { pose }))
   claim if result is some((first, second)) {
     first.shape == reference
       and second.shape == decoy.shape

@@ -82,6 +82,10 @@ spec fn shows_the_mistake(shown: [Panel], question: Question, chosen: Letter) ->
 
 fn draw_row(question: Question, chosen: Letter) -> Html {
   claim before draw_panels(shown) { shows_the_mistake(shown, question, chosen) }
+  claim before draw_panels(shown) {
+    pair = comparison.of(question.reference, question.lineup.choices[chosen])
+    identical(shown[0].view, pair.reference) and identical(shown[1].view, pair.decoy)
+  }
 
   decoy = question.lineup.choices[chosen]
   compared = comparison.of(question.reference, decoy)
