@@ -1,8 +1,7 @@
 # Notes
 
 ## Open questions about the spec
-- Every sample of `mark` has a blank. With none, should the score still count them? For now it does,
-  as in "Score: 5 of 5, 0 blank", so that the line always has one form.
+None.
 
 ## Rules that must always hold
 1. Exactly one of my four choices is the reference, under the 24 rotations of a cube, and it's the
@@ -16,21 +15,30 @@
 6. The key starts at the reference as I saw it, and ends at the answer as I saw it. Its arrow and
    its captions describe the turn that its stages show.
 7. Nothing on the sheet but the shapes tells me which choice is right.
-8. Turning the paper never makes one mirrored decoy into the other. At least 25° are left between
+8. Turning the paper never makes one mirrored decoy into another. At least 25° are left between
    them, whichever way around a symmetric shape is compared.
 9. Knowing a seed's answers at one grade tells me nothing about its answers at another. Easy,
-   medium, hard and no `--grade` all give unrelated questions.
+   medium, hard and no `--grade` all give unrelated questions, and so does each of them with
+   `--mirrors-only`.
 10. An answer is marked right exactly when the key names it, and the totals agree with the lines.
 11. Neither `mark` nor `mistakes` tells me anything about a question that I left blank, beyond its
     grade, so I can mark half a test and carry on.
 12. Picture 2 of a mistake is really the shape that I chose, only turned, with every cube in clear
     view.
+13. With `--mirrors-only`, every wrong choice is a mirror image, and `sheet`, `key`, `mark` and
+    `mistakes` are all about the same questions.
+14. Without `--mirrors-only`, every sheet, key, mark and page of mistakes stays exactly as it was
+    before there was such a switch.
 
 ## Other rules
 - A chain has 9 to 12 cubes in four or five arms, and doesn't touch itself, even at a corner.
 - The 24 rotations decide which shapes are the same, but a picture may be turned about any axis.
-- A shape that differs from its mirror image gets one or two mirrored decoys, and both are common at
-  every grade. Decoys with a moved arm all differ from each other.
+- Without `--mirrors-only`, a shape that differs from its mirror image gets one or two mirrored decoys,
+  and both are common at every grade. Decoys with a moved arm all differ from each other.
+- With `--mirrors-only`, a shape that equals its own mirror image is never asked about. The sheet's
+  instructions read "Which one is the first shape, turned? The others are mirror images."
+- `--mirrors-only` takes no value and has no short form. Every footer's command includes it, after any
+  `--grade` and before any `--page`.
 - The reference is upright, and seen from a little above. All four choices are turned from it by the
   same amount, about different axes, and are at least 30° from each other. For two mirror images of a
   symmetric shape, that holds whichever way around they're compared.
@@ -53,9 +61,10 @@
   the option, and makes nothing.
 - In `--answers`, only spaces and commas are ignored, so a tab or a line break is refused. The message
   for the wrong number of answers has both counts.
-- Blanks count in the score and the grades, but never as right. A grade that the quiz lacks has no
-  line. The two "Fooled by" lines always appear, and count only the questions that I answered and that
-  offered such a decoy.
+- Blanks count in the score and the grades, but never as right. With none, the score still reads
+  "Score: 5 of 5, 0 blank". A grade that the quiz lacks has no line.
+- The two "Fooled by" lines always appear, and count only the questions that I answered and that
+  offered such a decoy. So with `--mirrors-only`, the last is always "Fooled by a moved arm: 0 of 0".
 - The same end arm is red in all four pictures of a mistake: the one that moved, or for a mirror image
   the key's red arm.
 - Picture 1 of a mistake stands as on the sheet, unless picture 2 wouldn't be clear. Then both are seen
