@@ -24,7 +24,7 @@ test "a mirror image is reflected left to right, and a moved arm is all that dif
   wanted: Grade,
 ) {
   var rng = random.new(seed)
-  asked = question.make(wanted, edit rng)
+  asked = question.make(wanted, :mixed, edit rng)
   for decoy in asked.lineup.choices.filter(choice => choice.kind != :same) {
     compared = of(asked.reference, decoy)
     expect_a_plain_difference(compared, decoy.kind)

@@ -9,6 +9,9 @@ pub table Kind | description: Str {
   moved        | "one arm moved"
 }
 
+// Which kinds of decoy a question may have.
+pub type Decoys = mixed | mirrors_only
+
 pub data Choice { kind: Kind, shape: Shape }
 
 pub type Lineup {
@@ -28,6 +31,15 @@ pub type Lineup {
     every choice in @choices { choice.kind != :mirrored }
   }
 
+// Whether every wrong choice is the reference's mirror image, and is recorded as one.
+pub spec fn Lineup.has_only_mirrors(self) -> Bool {
+  every i, choice in @choices {
+    if i != @answer {
+      choice.kind == :mirrored and choice.shape == @reference.mirrored()
+    }
+  }
+}
+
 spec fn is_what_it_says(choice: Choice, reference: Shape) -> Bool {
   match choice.kind {
     :same => choice.shape == reference
@@ -41,21 +53,34 @@ spec fn is_decoy(choice: Choice, reference: Shape) -> Bool {
   is_what_it_says(choice, reference) and not is_same_shape(reference, choice.shape)
 }
 
-// Returns none if moving the reference's arms doesn't make enough different decoys.
-pub fn pick(reference: Shape, answer: Size, edit rng: Rng) -> Lineup? {
+// Returns none if the reference doesn't have three such decoys.
+pub fn pick(reference: Shape, decoys: Decoys, answer: Size, edit rng: Rng) -> Lineup? {
   require answer < 4
 
   claim if result is some(lineup) { lineup.reference == reference and lineup.answer == answer }
+  claim if decoys == :mirrors_only and result is some(lineup) { lineup.has_only_mirrors() }
 
-  var choices = pick_decoys(reference, edit rng)
+  var choices = match decoys {
+    :mixed => mixed_decoys(reference, edit rng)
+    :mirrors_only => mirrored_decoys(reference)
+  }
+
   if choices.size != 3 { return none }
   choices.insert(answer, Choice { kind: :same, shape: reference })
   proof shape.is_same_as_itself(reference)
   Lineup { reference, choices, answer }
 }
 
+// A shape that equals its own mirror image has none.
+fn mirrored_decoys(reference: Shape) -> List<Choice> {
+  claim every decoy in result { is_decoy(decoy, reference) and decoy.kind == :mirrored }
+
+  if reference.equals_its_mirror_image() { return [] }
+  List.filled(3, Choice { kind: :mirrored, shape: reference.mirrored() })
+}
+
 // Picks up to three decoys, in a random order.
-fn pick_decoys(reference: Shape, edit rng: Rng) -> List<Choice> {
+fn mixed_decoys(reference: Shape, edit rng: Rng) -> List<Choice> {
   claim every decoy in result { is_decoy(decoy, reference) }
 
   mirror_count = if reference.equals_its_mirror_image() { 0 } else { rng.between(1, 2) }

@@ -2,7 +2,7 @@ import ./samples { walk }
 
 fn pick_for(steps: Str, seed: u64) -> Lineup {
   var rng = random.new(seed)
-  pick(walk(steps), rng.below(4), edit rng) else panic("this shape has enough decoys")
+  pick(walk(steps), :mixed, rng.below(4), edit rng) else panic("this shape has enough decoys")
 }
 
 fn Lineup.count(self, kind: Kind) -> Int { @choices.count(choice => choice.kind == kind) }
@@ -18,6 +18,14 @@ test "a shape that equals its mirror image gets three moved arms" (seed: u64) {
   expect pick_for("RRUUFFFUURR", seed).count(:moved) == 3
 }
 
+test "with mirrors only, a twisted shape gets three, and one that equals its mirror image is passed over" {
+  var rng = random.new(1)
+  answer = each(0..4)
+  lineup = pick(walk("RRUUUFFRR"), :mirrors_only, answer, edit rng) else panic("it's twisted")
+  expect lineup.count(:mirrored) == 3 and lineup.choices[answer].kind == :same
+  expect pick(walk(each("RRUURRRUU", "RRUUFFFUURR")), :mirrors_only, answer, edit rng) is none
+}
+
 test "moved arms make decoys that differ from each other" (seed: u64) {
   var rng = random.new(seed)
   reference = chain.grow(edit rng)
@@ -30,5 +38,5 @@ test "moved arms make decoys that differ from each other" (seed: u64) {
 
 test "an L has no lineup, since moving an arm gives an L again" {
   var rng = random.new(1)
-  expect pick(walk("RRUUU"), 0, edit rng) is none
+  expect pick(walk("RRUUU"), :mixed, 0, edit rng) is none
 }

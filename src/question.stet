@@ -3,7 +3,7 @@ import random { Rng }
 import ./chain
 import ./grade { Degrees, Grade }
 import ./grid { Rotation }
-import ./lineup { Lineup }
+import ./lineup { Decoys, Lineup }
 import ./shape { Shape }
 import ./space { Pose, Turn, Vector }
 import ./view { View, is_fit_for_the_sheet }
@@ -93,30 +93,32 @@ pub fn Question.stages(self) -> List<View> {
   stages
 }
 
-pub fn make(wanted: Grade, edit rng: Rng) -> Question {
+pub fn make(wanted: Grade, decoys: Decoys, edit rng: Rng) -> Question {
   claim result.grade() == wanted
+  claim if decoys == :mirrors_only { result.lineup.has_only_mirrors() }
 
   // This is chosen only once, since the search gives up on some orders of the choices more often.
   answer = rng.below(4)
   sizes = wanted.turn_sizes()
   degrees = sizes[rng.below(sizes.size)]
   loop {
-    shapes = lineup.pick(chain.grow(edit rng), answer, edit rng) else continue
-    if arrange(shapes, degrees, edit rng) is some(question) { return question }
+    shapes = lineup.pick(chain.grow(edit rng), decoys, answer, edit rng) else continue
+    if arrange(shapes, decoys, degrees, edit rng) is some(question) { return question }
   }
 }
 
 // Every choice is turned just as far and has to pass the same tests, so that its angle doesn't
 // give the answer away.
-fn arrange(shapes: Lineup, degrees: Degrees, edit rng: Rng) -> Question? {
+fn arrange(shapes: Lineup, decoys: Decoys, degrees: Degrees, edit rng: Rng) -> Question? {
   proved require chain.is_chain(shapes.reference)
 
-  claim if result is some(question) { question.degrees == degrees }
+  claim if result is some(question) { question.degrees == degrees and question.lineup == shapes }
 
   reference = try upright_view(shapes.reference, edit rng)
-  var turned = List<Turned>()
-  for choice in shapes.choices {
-    turned.push(try turned_view(choice.shape, reference.pose, degrees, turned, edit rng))
+  wanted = shapes.choices.map(choice => choice.shape)
+  turned = try match decoys {
+    :mixed => turned_views(wanted, reference.pose, degrees, edit rng)
+    :mirrors_only => dealt_from_six(wanted, reference, degrees, edit rng)
   }
 
   // Only the answer could be matched to the reference by turning the paper.
@@ -137,6 +139,65 @@ fn upright_view(shape: Shape, edit rng: Rng) -> View? {
   }
 
   none
+}
+
+// Whether these are clear views of those shapes, all turned as far, and those of one shape are from
+// different sides.
+spec fn are_views_of(turned: [Turned], shapes: [Shape], start: Pose, degrees: Degrees) -> Bool {
+  turned.size == shapes.size
+    and (every i, one in turned { one.view.shape == shapes[i] })
+    and (every one in turned {
+      is_fit_for_the_sheet(one.view) and is_turned(one.view, start, one.axis, F64(degrees))
+    })
+    and every j in 0..turned.size {
+      every i in 0..j {
+        if shapes[i] == shapes[j] {
+          is_seen_from_another_side(turned[j].view, turned[i].view.pose)
+        }
+      }
+    }
+}
+
+fn turned_views(shapes: [Shape], start: Pose, degrees: Degrees, edit rng: Rng) -> List<Turned>? {
+  claim if result is some(turned) { are_views_of(turned, shapes, start, degrees) }
+
+  var turned = List<Turned>()
+  for shape in shapes {
+    turned.push(try turned_view(shape, start, degrees, turned, edit rng))
+  }
+
+  turned
+}
+
+// Three mirror images have to be seen from different sides, which pushes them toward slanting
+// views. A lone answer would stand out as the most evenly seen. So it's found as one of three too,
+// and the other two are left over.
+fn dealt_from_six(
+  shapes: [Shape],
+  reference: View,
+  degrees: Degrees,
+  edit rng: Rng,
+) -> List<Turned>? {
+  claim if result is some(dealt) { are_views_of(dealt, shapes, reference.pose, degrees) }
+
+  // Views that are found later have less room, so neither a shape nor a letter may come first.
+  var six = List.filled(3, reference.shape) + List.filled(3, reference.shape.mirrored())
+  rng.shuffle(edit six)
+  var found = try turned_views(six, reference.pose, degrees, edit rng)
+  rng.shuffle(edit found)
+
+  // A view looks like itself, so none is dealt twice.
+  var dealt = List<Turned>()
+  for shape in shapes {
+    dealt.push(
+      try found.first_where(
+        next => next.view.shape == shape
+          and not dealt.any(other => looks_alike(other.view, next.view))
+      )
+    )
+  }
+
+  dealt
 }
 
 fn turned_view(

@@ -1,16 +1,19 @@
 import ./examinee { Chain }
 import ./samples { walk }
 
-fn make_from(seed: u64, wanted: Grade) -> Question {
+fn make_from(seed: u64, wanted: Grade, decoys: Decoys = :mixed) -> Question {
   var rng = random.new(seed)
-  make(wanted, edit rng)
+  make(wanted, decoys, edit rng)
 }
 
 test "every picture on the sheet is clear, and each choice is turned as far" (
   seed: u64,
   wanted: Grade,
 ) {
-  question = make_from(seed, wanted)
+  expect_clear_and_turned_as_far(make_from(seed, wanted))
+}
+
+fn expect_clear_and_turned_as_far(question: Question) {
   expect question.reference.is_clear()
   for i, choice in question.choices {
     expect choice.is_clear()
@@ -81,12 +84,12 @@ test "no choice is just the reference's picture, spun" (seed: u64, wanted: Grade
 }
 
 // Only about 1 reference in 30 is symmetric, so the tests that draw any question seldom meet one.
-fn make_symmetric(degrees: Degrees, edit rng: Rng) -> Question {
+fn make_symmetric(degrees: Degrees, decoys: Decoys, edit rng: Rng) -> Question {
   loop {
     shape = chain.grow(edit rng)
     if shape.symmetries().size == 1 { continue }
-    shapes = lineup.pick(shape, rng.below(4), edit rng) else continue
-    if arrange(shapes, degrees, edit rng) is some(question) { return question }
+    shapes = lineup.pick(shape, decoys, rng.below(4), edit rng) else continue
+    if arrange(shapes, decoys, degrees, edit rng) is some(question) { return question }
   }
 }
 
@@ -103,15 +106,57 @@ test "a symmetric shape keeps the rules on turns, whichever way around it's comp
   set_time_limit(120s)
   var rng = random.new(seed)
   for degrees in 40..=160 by 20 {
-    question = make_symmetric(degrees, edit rng)
-    reference = as_a_chain(question.reference)
-    choices = question.choices.map(choice => as_a_chain(choice))
-    answer = choices[question.lineup.answer]
-    expect ((reference.turn_to(answer) else 0.0) - F64(degrees)).abs() < 1e-3
-    expect (reference.tilt_to(answer) else 0.0) > 24.999
-    for i, choice in choices {
-      expect choices[..i].all(other => (choice.turn_to(other) else 180.0) > 29.999)
-      expect choices[..i].all(other => (choice.tilt_to(other) else 180.0) > 24.999)
-    }
+    expect_the_rules_on_turns(make_symmetric(degrees, :mixed, edit rng), degrees)
   }
+}
+
+fn expect_the_rules_on_turns(question: Question, degrees: Degrees) {
+  reference = as_a_chain(question.reference)
+  choices = question.choices.map(choice => as_a_chain(choice))
+  answer = choices[question.lineup.answer]
+  expect ((reference.turn_to(answer) else 0.0) - F64(degrees)).abs() < 1e-3
+  expect (reference.tilt_to(answer) else 0.0) > 24.999
+  for i, choice in choices {
+    expect choices[..i].all(other => (choice.turn_to(other) else 180.0) > 29.999)
+    expect choices[..i].all(other => (choice.tilt_to(other) else 180.0) > 24.999)
+  }
+}
+
+test "three mirror images keep the rules on views and turns" (seed: u64, wanted: Grade) {
+  set_time_limit(120s)
+  question = make_from(seed, wanted, :mirrors_only)
+  expect_clear_and_turned_as_far(question)
+  expect_the_rules_on_turns(question, question.degrees)
+  in_a_mirror = as_a_chain(question.reference).in_a_mirror()
+  expect question.choices.count(choice => in_a_mirror.turn_to(as_a_chain(choice)) is not none) == 3
+
+  // The letter is chosen before the search, as it is for any other question.
+  expect question.lineup.answer == make_from(seed, wanted).lineup.answer
+}
+
+test "so do three mirror images of a symmetric shape" {
+  set_time_limit(120s)
+  var rng = random.new(each(0..3))
+  for degrees in 40..=120 by 20 {
+    expect_the_rules_on_turns(make_symmetric(degrees, :mirrors_only, edit rng), degrees)
+  }
+}
+
+// How much shows of a cube's narrowest side. Anyone can see this without working the shape out.
+fn narrowest_side(seen: View) -> F64 {
+  min(seen.pose.x.z.abs(), min(seen.pose.y.z.abs(), seen.pose.z.z.abs()))
+}
+
+// By chance, the answer is seen more evenly than 180 of the 360 mirror images, give or take 12.
+// Small turns leave the least room, so that's where it would stand out most.
+test "among three mirror images, the answer isn't the one that's seen most evenly" {
+  set_time_limit(480s)
+  var beaten = 0
+  for seed in 0..120 {
+    question = make_from(u64(seed), :easy, :mirrors_only)
+    answer = narrowest_side(question.choices[question.lineup.answer])
+    beaten += question.choices.count(choice => narrowest_side(choice) < answer)
+  }
+
+  expect 150 < beaten < 210
 }

@@ -16,7 +16,7 @@ pub fn Quiz.question(self, number: Int) -> Question {
   claim result.grade() == @grade_of(number)
 
   var rng = random.stream(@seed, @stream_of(number))
-  question.make(@grade_of(number), edit rng)
+  question.make(@grade_of(number), :mixed, edit rng)
 }
 
 pub fn Quiz.grade_of(self, number: Int) -> Grade { @grade else rising_grade(number, @count) }
