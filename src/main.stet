@@ -4,6 +4,7 @@ import io
 import ./answers
 import ./grade { Grade }
 import ./key
+import ./lineup { Decoys }
 import ./marks { Mark }
 import ./mistakes
 import ./paging { PageNumber }
@@ -12,13 +13,15 @@ import ./report
 import ./sheet
 
 // Makes mental rotation questions. The same options always give the same questions.
-// key, mark and mistakes need the sheet's --seed, and the same --questions and --grade.
-// mark and mistakes need --answers too, and give nothing away about a blank but its grade.
+// key, mark and mistakes need the sheet's --seed, and the same --questions, --grade and
+// --mirrors-only. mark and mistakes need --answers too, and give nothing away about a blank but its
+// grade.
 data Options {
   command: Command,
   seed: u64?,            // which questions to make; a sheet without one gets a new seed
   questions: Count = 5,  // how many; five fill a page of A4 or Letter
   grade: Grade?,         // one grade for them all, instead of rising from easy to hard
+  mirrors_only: Bool,    // make every wrong choice a mirror image, and none a moved arm
   // for mark and mistakes: A to D in either case for each question in order, or - for a blank;
   // spaces and commas are ignored
   answers: cli.AnyText?,
@@ -45,6 +48,7 @@ Options is cli.Cli {
   seed as "-s --seed",
   questions as "-n --questions",
   grade as "-g --grade",
+  mirrors_only as "--mirrors-only",
   answers as "--answers LETTERS",
   page as "--page P",
   out as "-o --out"
@@ -74,7 +78,8 @@ fn refuse(message: LogLine) -> u8 { cli.report(cli.invalid("turned", message)) }
 // Whatever can be refused comes before the output is opened, so that a refusal makes nothing.
 fn run(options: Options) {
   seed = options.seed else u64(Random.below(new_seed_limit))
-  quiz = Quiz { seed, count: options.questions, grade: options.grade }
+  decoys: Decoys = if options.mirrors_only { :mirrors_only } else { :mixed }
+  quiz = Quiz { seed, count: options.questions, grade: options.grade, decoys }
   out = options.out?.path()
   match options.command {
     :sheet => {

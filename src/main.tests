@@ -52,6 +52,7 @@ test "a seed keeps its answers from one build to the next" with scenarios {
     ("-s 1 -g easy", "60° is D, 40° is A, 60° is C, 60° is B, 60° is C, 40° is D"),
     ("-s 1 -g medium", "120° is A, 80° is B, 100° is B, 80° is D, 100° is D, 80° is C"),
     ("-s 1 -g hard", "180° is C, 180° is C, 180° is C, 180° is A, 140° is C, 160° is D"),
+    ("-s 7 --mirrors-only", "60° is C, 60° is C, 100° is C, 80° is B, 160° is D, 140° is A"),
   )
   with_tool(() => {
     rows = read_page(output_of("key {options} -n 6")).rows
@@ -540,8 +541,136 @@ test "the help says how to print by pages, mark answers and see mistakes" with s
       "mistakes draw how each wrong answer differs",
       "--answers LETTERS for mark and mistakes: A to D",
       "--page P draw only the Pth five rows",
+      "--mirrors-only make every wrong choice a mirror image",
     ] {
       expect help.contains(words)
     }
   })
+}
+
+fn saved_page(arguments: Str) -> Page {
+  expect output_of("{arguments} -o page.svg") == ""
+  page = read_page(read_file("page.svg") else panic("it was saved"))
+  check_layout(page)
+  page
+}
+
+test "a page of mirrors only says so, and its footer gives its key" with scenarios {
+  set_time_limit(120s)
+  with_tool(() => {
+    asked = saved_page("sheet -s 7 -n 20 --mirrors-only --page 2")
+    expect numbers_on(asked) == ["6", "7", "8", "9", "10"]
+    expect asked.labels[1].words
+      == "Which one is the first shape, turned? The others are mirror images."
+    command = "key --seed 7 --questions 20 --mirrors-only --page 2"
+    expect asked.labels[2].words == "Page 2 of 4. For the key, run: turned {command}"
+    answered = saved_page(command)
+    for i, row in asked.rows { check_question(row, answered.rows[i]) }
+  })
+}
+
+fn calls_three_choices_mirror_images(row: Row) -> Bool {
+  row.labels.any(label => label.words.count("mirror image") == 3)
+}
+
+test "each row of a key of mirrors only has three mirror images" with scenarios {
+  set_time_limit(120s)
+  with_tool(() => {
+    page = saved_page("key --mirrors-only -s 7 -g easy")
+    expect page.rows.size == 5 and page.rows.all(row => calls_three_choices_mirror_images(row))
+    expect page.labels[2].words
+      == "For the questions, run: turned sheet --seed 7 --questions 5 --grade easy --mirrors-only"
+  })
+}
+
+test "each mistake among mirrors only has a dashed line" with scenarios {
+  set_time_limit(120s)
+  with_tool(() => {
+    page = saved_page("mistakes -s 7 -n 10 --mirrors-only --answers 'ABCDA BCDAB'")
+    expect not page.rows.is_empty() and page.rows.all(row => row.dashed_lines.size == 1)
+    expect page.labels[2].words
+      == "For the questions, run: turned sheet --seed 7 --questions 10 --mirrors-only"
+  })
+}
+
+test "with mirrors only, all four commands are about the same question" (
+  seed: u64,
+  chosen: answers.Letter,
+  level: Grade?,
+) with scenarios {
+  set_time_limit(240s)
+  options = "{options_for(seed, [chosen], level)} --mirrors-only"
+  typed = as_typed([chosen])
+  with_tool(() => {
+    (asked, answered) = (saved_page("sheet {options}").rows, saved_page("key {options}").rows)
+    check_question(asked[0], answered[0])
+    expect calls_three_choices_mirror_images(answered[0])
+
+    marked = output_of("mark {options} --answers {typed}")
+    expect marked == marked_by_hand(answered, typed)
+    expect marked.ends_with("Fooled by a moved arm: 0 of 0\n")
+
+    drawn = saved_page("mistakes {options} --answers {typed}").rows
+    expect drawn.size == marked.count("wrong")
+    for row in drawn {
+      mine = read_chain(asked[0].figures[chosen + 1])
+      expect (read_chain(row.figures[2]).turn_to(mine) else 180.0) < 0.5
+    }
+  })
+}
+
+test "mark keeps its form with mirrors only" with scenarios {
+  with_tool(() => {
+    expect output_of("mark -s 7 --mirrors-only --answers -----") == """
+      1 blank
+      2 blank
+      3 blank
+      4 blank
+      5 blank
+      Score: 0 of 5, 5 blank
+      Easy: 0 of 2
+      Medium: 0 of 1
+      Hard: 0 of 2
+      Fooled by a mirror image: 0 of 0
+      Fooled by a moved arm: 0 of 0
+
+      """
+    expect output_of("mark -s 7 -n 2 -g hard --answers -,- --mirrors-only") == """
+      1 blank
+      2 blank
+      Score: 0 of 2, 2 blank
+      Hard: 0 of 2
+      Fooled by a mirror image: 0 of 0
+      Fooled by a moved arm: 0 of 0
+
+      """
+  })
+}
+
+test "without the switch, seed 7 still has its answers and both kinds of decoy" with scenarios {
+  with_tool(() => {
+    expect output_of("mark -s 7 --answers CCCBB") == """
+      1 C right (easy, 40°)
+      2 C right (easy, 60°)
+      3 C right (medium, 120°)
+      4 B right (hard, 160°)
+      5 B right (hard, 180°)
+      Score: 5 of 5, 0 blank
+      Easy: 2 of 2
+      Medium: 1 of 1
+      Hard: 2 of 2
+      Fooled by a mirror image: 0 of 4
+      Fooled by a moved arm: 0 of 5
+
+      """
+  })
+}
+
+test "--mirrors-only takes no value, has no short form, and doesn't replace a seed" with scenarios {
+  (arguments, message) = each(
+    ("sheet --mirrors-only=false", "--mirrors-only doesn't take a value"),
+    ("sheet -m", "unknown option -m"),
+    ("key --mirrors-only", "give the --seed that's at the foot of the sheet"),
+  )
+  expect_refusal(arguments, message)
 }

@@ -111,3 +111,9 @@ test "so do the rows of a long quiz, some of which are seen from another side" {
   expect check_every_mistake(Quiz { seed: 7, count: 20, grade: none })
     .any(row => row.says(another_side))
 }
+
+test "so do the rows of a quiz of mirrors only" {
+  set_time_limit(120s)
+  rows = check_every_mistake(Quiz { seed: 7, count: 3, grade: none, decoys: :mirrors_only })
+  expect rows.all(row => row.dashed_lines.size == 1)
+}

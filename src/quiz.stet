@@ -1,12 +1,13 @@
-// A set of questions. Its three settings decide every one of them, so a key can be made later.
+// A set of questions. Its four settings decide every one of them, so a key can be made later.
 import random
 import ./grade { Grade }
+import ./lineup { Decoys }
 import ./question { Question }
 
 pub type Count = u32 where it >= 1, "has to be at least 1"
 
 // With no grade, the questions rise from easy to hard.
-pub data Quiz { seed: u64, count: Count, grade: Grade? }
+pub data Quiz { seed: u64, count: Count, grade: Grade?, decoys: Decoys = :mixed }
 
 // The names of a question's choices.
 pub const letters: List<Text> = ["A", "B", "C", "D"]
@@ -14,26 +15,32 @@ pub const letters: List<Text> = ["A", "B", "C", "D"]
 // Questions are numbered from 1.
 pub fn Quiz.question(self, number: Int) -> Question {
   claim result.grade() == @grade_of(number)
+  claim if @decoys == :mirrors_only { result.lineup.has_only_mirrors() }
 
   var rng = random.stream(@seed, @stream_of(number))
-  question.make(@grade_of(number), :mixed, edit rng)
+  question.make(@grade_of(number), @decoys, edit rng)
 }
 
 pub fn Quiz.grade_of(self, number: Int) -> Grade { @grade else rising_grade(number, @count) }
 
 // Which of the seed's streams of random numbers makes this question. Each number has one for each
-// grade when it's asked for, and another for each grade in a quiz that rises.
+// grade when it's asked for, and another for each grade in a quiz that rises. Quizzes of mirrors
+// only have the negative streams.
 fn Quiz.stream_of(self, number: Int) -> Int {
   rises = if @grade is none { 1 } else { 0 }
-  (2 * number + rises) * Grade.all.size + Int(@grade_of(number))
+  stream = (2 * number + rises) * Grade.all.size + Int(@grade_of(number))
+  if @decoys == :mirrors_only { -stream } else { stream }
 }
 
 // Questions that are made from one stream tend to have the same shape and the same answer.
-pub proof fn grades_never_share_a_stream(a: Quiz, in_a: Count, b: Quiz, in_b: Count) {
+pub proof fn settings_never_share_a_stream(a: Quiz, in_a: Count, b: Quiz, in_b: Count) {
   require in_a <= a.count and in_b <= b.count
 
   claim if a.stream_of(in_a) == b.stream_of(in_b) {
-    in_a == in_b and a.grade == b.grade and a.grade_of(in_a) == b.grade_of(in_b)
+    in_a == in_b
+      and a.grade == b.grade
+      and a.decoys == b.decoys
+      and a.grade_of(in_a) == b.grade_of(in_b)
   }
 }
 
@@ -48,6 +55,7 @@ fn rising_grade(number: Int, count: Int) -> Grade {
 pub fn Quiz.options(self) -> Text {
   var options = "--seed {@seed} --questions {@count}"
   if @grade is some(grade) { options.add(" --grade {grade.name}") }
+  if @decoys == :mirrors_only { options.add(" --mirrors-only") }
   options
 }
 

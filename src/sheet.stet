@@ -13,7 +13,11 @@ import ./view { Picture }
 pub fn write(quiz: Quiz, span: Span, add: fn([u8]) fails io.Error) {
   labels = page.Labels {
     title: "Turned or Mirrored",
-    instructions: "Which one is the first shape, turned? The others are mirror images, or have one arm moved.",
+    instructions: match quiz.decoys {
+      :mixed =>
+        "Which one is the first shape, turned? The others are mirror images, or have one arm moved."
+      :mirrors_only => "Which one is the first shape, turned? The others are mirror images."
+    },
     footer: "For the key, run: turned key {quiz.options()}{span.option()}",
   }
 
