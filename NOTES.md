@@ -38,7 +38,7 @@ None.
 - With `--mirrors-only`, a shape that equals its own mirror image is never asked about. The sheet's
   instructions read "Which one is the first shape, turned? The others are mirror images."
 - `--mirrors-only` takes no value and has no short form. Every footer's command includes it, after any
-  `--grade` and before any `--page`.
+  `--grade` and before any `--page`. A footer of over 150 characters is in smaller type, to fit.
 - The reference is upright, and seen from a little above. All four choices are turned from it by the
   same amount, about different axes, and are at least 30° from each other. For two mirror images of a
   symmetric shape, that holds whichever way around they're compared.

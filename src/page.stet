@@ -13,6 +13,9 @@ const header_height = 96
 const row_height = 192
 const footer_height = 44
 
+// A footer of more characters than this could run off the paper, so it gets smaller type.
+const footer_room = 150
+
 pub data Labels { title: Text, instructions: Text, footer: Text }
 
 // `number` is the question's. The contents are drawn as if the row were at the top of the page.
@@ -33,7 +36,8 @@ pub fn write(span: Span, labels: Labels, row_at: fn(Int) -> Row, add: fn([u8]) f
   for at in span.start..span.end { add(place(row_at(at), top_of(at - span.start)).xml()) }
 
   footer = span.label() + labels.footer
-  add(svg.text(left, F64(bottom) + 14.0, Font { size: 11, color: svg.faint_ink }, footer).xml())
+  font = Font { size: if footer.size <= footer_room { 11 } else { 9 }, color: svg.faint_ink }
+  add(svg.text(left, F64(bottom) + 14.0, font, footer).xml())
   add("</svg>\n")
 }
 
