@@ -188,7 +188,9 @@ fn dealt_from_six(
 
   // A view looks like itself, so none is dealt twice.
   var dealt = List<Turned>()
-  for shape in shapes {
+  for at, shape in shapes {
+    invariant are_views_of(dealt, shapes[..at], reference.pose, degrees)
+
     dealt.push(
       try found.first_where(
         next => next.view.shape == shape
@@ -264,6 +266,8 @@ fn goes_into_the_page(seen: View, start: Pose) -> Bool {
 // Two poses that are far apart can still give nearly the same picture, if the paper is turned or
 // the shape is symmetric.
 fn looks_alike(a: View, b: View) -> Bool {
+  claim if a.shape == b.shape and not result { is_seen_from_another_side(b, a.pose) }
+
   if a.shape != b.shape { return false }
 
   not goes_into_the_page(b, a.pose)
