@@ -35,7 +35,8 @@ None.
 - The 24 rotations decide which shapes are the same, but a picture may be turned about any axis.
 - Without `--mirrors-only`, a shape that differs from its mirror image gets one or two mirrored decoys,
   and both are common at every grade. Decoys with a moved arm all differ from each other.
-- With `--mirrors-only`, a shape that equals its own mirror image is never asked about. The sheet's
+- With `--mirrors-only`, a shape that equals its own mirror image is never asked about. The answer's
+  view is found as one of three, as the mirror images' are, so that it doesn't stand out. The sheet's
   instructions read "Which one is the first shape, turned? The others are mirror images."
 - `--mirrors-only` takes no value and has no short form. Every footer's command includes it, after any
   `--grade` and before any `--page`. A footer of over 150 characters is in smaller type, to fit.

@@ -71,6 +71,19 @@ To print the six rows, add `--page 1` and then `--page 2`. The key has pages too
 `out/turned key -s 7 -n 20 --page 3`. The key shows every answer, but `mark` and `mistakes` give away
 nothing about a blank except its grade, so you can mark half a test and carry on.
 
+## Practicing on mirror images alone
+If it's mirror images that fool you, add `--mirrors-only`, and all three wrong choices of every
+question are mirror images. Like `--grade`, it's part of what names a quiz, so give it to all four
+commands. The questions and their letters are unrelated to those of the same seed without it.
+
+    out/turned sheet -s 7 --mirrors-only -o sheet.svg
+    out/turned mark -s 7 --mirrors-only --answers ABCDA
+    out/turned mistakes -s 7 --mirrors-only --answers ABCDA -o mistakes.svg
+    out/turned key -s 7 --mirrors-only -o key.svg
+
+The last line of `mark` is then always "Fooled by a moved arm: 0 of 0". These questions take longer to
+find, so a test of twenty takes about three seconds.
+
 ## What's proved
 The proofs are about shapes, poses and which of them each drawing is given. They stop before a
 view's faces are worked out, and before any SVG is written.
@@ -82,14 +95,17 @@ view's faces are worked out, and before any SVG is written.
   reference with one end arm swung about its bend, and all its other cubes left in place. A moved arm
   is straight and square to the next, doesn't touch the rest, and never makes the mirror image.
 - A shape that equals its own mirror image never gets a mirrored decoy.
+- In a quiz of mirrors only, every wrong choice is the reference's mirror image, and is recorded as
+  one. That `--mirrors-only` gives all four commands the same such quiz is only tested.
 - A question's views are of those shapes, in order. The answer's pose is the reference's, turned by
   the recorded turn. The key's five stages are the reference's view, that shape after a quarter,
   a half and three quarters of the turn, and the answer's view. The arithmetic of a turn is only
   tested.
 - The recorded turn has the grade that was asked for, and a larger turn never has an easier grade.
   Where each grade begins, and which one is asked for in each row, are only tested.
-- Questions that differ in their number, their grade or their `--grade` are assigned different
-  streams of random numbers. That they're made from those, and come out unrelated, is only tested.
+- Questions that differ in their number, their grade, their `--grade` or their `--mirrors-only` are
+  assigned different streams of random numbers. That they're made from those, and come out unrelated,
+  is only tested.
 - A row of the sheet is drawn from the grade and the faces of its five pictures alone, so it can't
   depend on which choice is recorded as the answer.
 - An answer is marked right exactly when it's the recorded one, and so exactly when its shape matches
@@ -114,20 +130,24 @@ areas and angles, and finding cubes that line up, are only tested.
 - On the sheet and in all four pictures of a mistake, each cube shows at least 0.35 of a face, arms
   hide at most one face's area of each other, no side is nearly edge on, and no two cubes line up so
   as to look joined.
-- However the paper is turned, the answer is at least 25° from the reference, and two mirrored decoys
-  are at least 25° from each other, even if the shape is symmetric.
+- However the paper is turned, the answer is at least 25° from the reference, and any two mirrored
+  decoys are at least 25° from each other, even if the shape is symmetric.
 
 ## What's only tested
 - Hidden faces and visible areas, against a ray tracer.
 - That a chain has four or five arms, that moved decoys differ from each other, that all four choices
   are turned as far, and that the recorded turn is the smallest that leads to the answer. One
   test of the turns draws only symmetric shapes, since they're rare.
-- That each letter is the answer about as often, and that one mirrored decoy and two are both common
-  at every grade.
-- That a seed's questions at different grades share letters and shapes only by chance, and that with
-  `--grade`, a longer quiz begins with a shorter one's questions.
-- That two sample seeds keep their answers, and one of them at each grade too.
-- That the search for a question ends. It takes about a hundredth of a second.
+- That each letter is the answer about as often, and that without `--mirrors-only`, one mirrored decoy
+  and two are both common at every grade.
+- That among three mirror images, the answer's cubes aren't seen more evenly than theirs. The test
+  counts 120 easy questions, so it would miss a slight lean.
+- That a seed's questions at different grades, or with and without `--mirrors-only`, share letters and
+  shapes only by chance, and that with `--grade`, a longer quiz begins with a shorter one's questions.
+- That two sample seeds keep their answers, one of them at each grade too, and the other with
+  `--mirrors-only`.
+- That the search for a question ends. It takes about a hundredth of a second. With `--mirrors-only` it
+  takes from a twentieth for a hard one to a third for an easy one.
 - That there's always another side from which a mistake's first two pictures are clear. The test tries
   every chain that can be grown, with each of its decoys.
 - What `mark` prints, against marking by hand from the printed key, and what each command refuses.
@@ -142,5 +162,6 @@ areas and angles, and finding cubes that line up, are only tested.
     upright. A row's pictures have one scale, and don't run into each other or off the page.
   - They compare each mistake with the sheet and the key, and expect the reflection about its dashed
     line or just the one arm moved, with the same arm red in all four pictures.
-  - A page has the rows of the whole. Without `--page`, a sample sheet and key keep their checksums.
+  - A page has the rows of the whole. Without `--mirrors-only`, a sample sheet, key, set of marks and
+    page of mistakes keep their checksums.
   - Five rows fit in 210 by 275 mm, with the heading above them and the footer below.
