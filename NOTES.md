@@ -1,7 +1,12 @@
 # Notes
 
 ## Open questions about the spec
-None.
+- Is a slight lean against rule 7 acceptable on easy questions with `--mirrors-only`? Rule 8 keeps the
+  three mirror images apart, so the answer is the likeliest to share its angle of view with another
+  choice. Measuring every cube's sides and guessing by that is right about 33 times in 100 at 40° and
+  29 at 60°, where chance is 25. At other grades it's no help. Four poses that each suit both shapes
+  would end it, but in a trial an easy question took over a second, and shapes repeated twice as
+  often. For now the lean stays.
 
 ## Rules that must always hold
 1. Exactly one of my four choices is the reference, under the 24 rotations of a cube, and it's the

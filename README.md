@@ -141,7 +141,7 @@ areas and angles, and finding cubes that line up, are only tested.
 - That each letter is the answer about as often, and that without `--mirrors-only`, one mirrored decoy
   and two are both common at every grade.
 - That among three mirror images, the answer's cubes aren't seen more evenly than theirs. The test
-  counts 120 easy questions, so it would miss a slight lean.
+  counts 120 easy questions, so it would miss a slight lean. NOTES.md asks about one that's known.
 - That a seed's questions at different grades, or with and without `--mirrors-only`, share letters and
   shapes only by chance, and that with `--grade`, a longer quiz begins with a shorter one's questions.
 - That two sample seeds keep their answers, one of them at each grade too, and the other with
