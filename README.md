@@ -85,8 +85,13 @@ The last line of `mark` is then always "Fooled by a moved arm: 0 of 0". These qu
 find, so a test of twenty takes about three seconds.
 
 ## What's proved
-The proofs are about shapes, poses and which of them each drawing is given. They stop before a
-view's faces are worked out, and before any SVG is written.
+The proofs are about the questions and marks as the program records them. Getting those onto the page
+is only tested. That includes drawing the cubes, putting each choice above its own letter, printing
+the recorded answer and stages in the key, and writing the marks as text. It's also only tested that
+the same options give all four commands the same questions.
+
+Below, the *reference* is a question's first shape, a *decoy* is a wrong choice, and a *pose* is the
+way that a shape is turned in a picture.
 
 - Every reference is an unbroken chain of 9 to 12 cubes that doesn't touch itself.
 - Exactly one of the four shapes matches the reference under the 24 rotations of a cube, and it's
@@ -96,30 +101,30 @@ view's faces are worked out, and before any SVG is written.
   is straight and square to the next, doesn't touch the rest, and never makes the mirror image.
 - A shape that equals its own mirror image never gets a mirrored decoy.
 - In a quiz of mirrors only, every wrong choice is the reference's mirror image, and is recorded as
-  one. That `--mirrors-only` gives all four commands the same such quiz is only tested.
-- A question's views are of those shapes, in order. The answer's pose is the reference's, turned by
-  the recorded turn. The key's five stages are the reference's view, that shape after a quarter,
-  a half and three quarters of the turn, and the answer's view. The arithmetic of a turn is only
-  tested.
+  one.
+- A question's views are of those shapes, in order, and the recorded turn takes the reference's pose
+  to the answer's. The five stages made for the key go from the one to the other, a quarter of that
+  turn at a time. The arithmetic of a turn is only tested.
 - The recorded turn has the grade that was asked for, and a larger turn never has an easier grade.
   Where each grade begins, and which one is asked for in each row, are only tested.
 - Questions that differ in their number, their grade, their `--grade` or their `--mirrors-only` are
   assigned different streams of random numbers. That they're made from those, and come out unrelated,
   is only tested.
-- A row of the sheet is drawn from the grade and the faces of its five pictures alone, so it can't
-  depend on which choice is recorded as the answer.
+- A row of the sheet is drawn from its grade and its five pictures alone, so nothing is added that
+  marks the answer out. It isn't proved that the pictures' angles give no hint, and on easy questions
+  with `--mirrors-only` they give a slight one (see NOTES.md).
 - An answer is marked right exactly when it's the recorded one, and so exactly when its shape matches
   the reference. Reading the letters that you typed is only tested.
 - The right, blank and fooled counts add up to the number of questions, and the grades' counts add up
-  to the score. Writing the marks and totals out as text is only tested.
+  to the score.
 - A blank's mark holds only its grade, and is worked out without making its question. The list of
   mistakes has each wrong answer once, in order, and nothing else. Drawing it makes no other question.
-- A mistake's first two pictures are views of the reference and of the shape that you chose, and the
-  other two are the sheet's views of your choice and the answer. Picture 2 has picture 1's pose, or
-  for a mirror image the reflected one, and picture 1 has the sheet's pose whenever both are clear
-  that way. The arithmetic of that reflection is only tested.
-- The rows picked for page P are the Pth five. A page above 1 is past the last exactly when it would
-  have none.
+- Given a question and a choice, a mistake's row gets four views: the reference, the chosen shape, and
+  the sheet's views of that choice and of the answer. That it's given your choice is only tested.
+- In a mistake, picture 2 has picture 1's pose, or for a mirror image the reflected one. Picture 1 has
+  the sheet's pose whenever both are clear that way. The arithmetic of the reflection is only tested.
+- Page 1 gets the first five rows, page 2 the next five, and so on. A page above 1 is past the last
+  exactly when it would have no rows.
 
 ## What's checked on every view
 A view that fails these checks is rejected. It's proved that no question or mistake has a view that
