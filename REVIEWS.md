@@ -42,3 +42,41 @@ README.md or NOTES.md already names the first three.
 - `--out` to a link, a folder and an odd name, and printing to a full disk. A refused, interrupted or
   killed run leaves the old file as it was.
 - In Chromium, the longest footers stay on the paper, and five questions print on one Letter page.
+
+## 2027-01-09, at 18c4d0c
+A second review of the same code, looking where the first didn't. I found no new bug. The first
+review's bug and questions are still open.
+
+### For the owner to decide
+- **A mistake sometimes tips the first shape onto another side.** NOTES.md says that when the sheet's
+  view won't do, pictures 1 and 2 are "seen upright from a nearby side". The cubes always stand
+  upright, but the shape doesn't always keep the same side up. The pictures are still of the right
+  shapes, and the row does say "from another side". Should the shape keep the sheet's way up?
+  - In `mistakes -s 11 -g easy --answers --C--`, a zigzag that lies flat on the sheet stands on end
+    in picture 1. That's a turn of 82°, to explain a question of 60°.
+  - It happened in 94 of 16,659 rows with a moved arm, 2,541 of which were from another side. The
+    usual turn to another side is 36°. The largest was 132°, for answer A to question 115 of
+    `-s 4 -n 150 -g medium`.
+- **Answers typed with spaces but no quotes get a puzzling refusal.** `mark -s 7 --answers CC CBB`
+  says only "it doesn't take any operands". The help says that spaces are ignored, and NOTES.md that
+  every refusal names the option. Nothing is marked wrongly.
+
+### What I tried
+- The key's arrow and middle stages, which the first review saw only by eye. For 10,170 questions, 720
+  of them with `--mirrors-only`, a separate checker read the axis and direction from the arrow, and
+  turned the first stage by each caption. Every stage's faces and red arm were where it expected.
+- Rays cast at the middle stages of 1,875 of those found no face that should be hidden, and none
+  missing. The least color that a cube kept between its outlines was about 0.14 of a face.
+- All three wrong answers to each of the 10,170, so 30,510 rows of mistakes. None panicked. Pictures 3
+  and 4 were the sheet's, and picture 2 was the reflection or had just the one arm moved. The same arm
+  was red in all four, and another side was always at least 25° away.
+- In Chromium, the six pictures whose cubes came nearest to looking joined can still be read. 108 long
+  footers, on both sides of the change to smaller type, stay on the paper.
+- 420 seeds, including the powers of two from 512 up and the largest, shared no row among 10,080.
+- `stet build` and `stet release` give the same keys, and so do one core and another locale. The
+  slowest of 1,500 easy questions with `--mirrors-only` took 1.2 seconds.
+- `--out` to a named pipe, to /dev/stdout while appending, and over a private file, which stays
+  private. Four runs saving to one file at once left one whole sheet. Twelve sheets begun at once
+  without `--seed` got twelve seeds.
+- Misspelled switches, a value for `--mirrors-only`, numbers such as `0x10` and `1e1`, and huge page
+  numbers are all refused with 2.
