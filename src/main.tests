@@ -393,6 +393,65 @@ test "the score counts the blanks, even if there are none, or nothing else" with
   })
 }
 
+test "mark says which quiz it marked, since page 1 of a longer one has other answers"
+    with scenarios {
+  with_tool(() => {
+    expect output_of("mark -s 7 --answers CCBBC") == """
+      1 C right (easy, 40°)
+      2 C right (easy, 60°)
+      3 B wrong (medium, 120°): one arm moved, the answer is C
+      4 B right (hard, 160°)
+      5 C wrong (hard, 180°): mirror image, the answer is B
+      Score: 3 of 5, 0 blank
+      Easy: 2 of 2
+      Medium: 0 of 1
+      Hard: 1 of 2
+      Fooled by a mirror image: 1 of 4
+      Fooled by a moved arm: 1 of 5
+      Marked as --seed 7 --questions 5. Check these against the foot of your sheet.
+
+      """
+  })
+}
+
+test "one page of a longer quiz is marked with blanks for the rest" with scenarios {
+  blanks = List.filled_by(15, at => "{at + 6} blank").join("\n")
+  with_tool(() => {
+    expect output_of("mark -s 7 -n 20 --answers 'CCBBC ----- ----- -----'") == """
+      1 C right (easy, 40°)
+      2 C right (easy, 60°)
+      3 B right (easy, 60°)
+      4 B right (easy, 60°)
+      5 C right (easy, 60°)
+      {blanks}
+      Score: 5 of 20, 15 blank
+      Easy: 5 of 7
+      Medium: 0 of 6
+      Hard: 0 of 7
+      Fooled by a mirror image: 0 of 3
+      Fooled by a moved arm: 0 of 5
+      Marked as --seed 7 --questions 20. Check these against the foot of your sheet.
+
+      """
+  })
+}
+
+test "mark writes the options as a footer does, however they were typed" with scenarios {
+  with_tool(() => {
+    expect output_of("mark --mirrors-only -g hard --answers a-d -n 3 -s 7") == """
+      1 A right (hard, 160°)
+      2 blank
+      3 D right (hard, 160°)
+      Score: 2 of 3, 1 blank
+      Hard: 2 of 3
+      Fooled by a mirror image: 0 of 2
+      Fooled by a moved arm: 0 of 0
+      Marked as --seed 7 --questions 3 --grade hard --mirrors-only. Check these against the foot of your sheet.
+
+      """
+  })
+}
+
 test "answers that can't be marked are refused" with scenarios {
   (options, message) = each(
     ("--answers CB-DB", "give the --seed that's at the foot of the sheet"),
