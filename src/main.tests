@@ -473,10 +473,11 @@ test "a command refuses an option that isn't its own" with scenarios {
   expect_refusal("{arguments} -s 7 --answers CB-DB", message)
 }
 
-// Marks by hand from the printed key, in the ticket's words. It counts the lines for the totals.
-fn marked_by_hand(key_rows: [Row], typed: Str) -> Text {
+// Marks by hand from the printed key, in the ticket's words. It counts the lines for the totals,
+// and copies the options from the key's footer.
+fn marked_by_hand(printed_key: Page, typed: Str) -> Text {
   var lines = List<Text>(), grades = List<Text>(), offers = List<Text>()
-  for i, row in key_rows {
+  for i, row in printed_key.rows {
     [number, named, decoys, turn, ..] =
       row.labels.map(label => label.words) else panic("it's a key")
     (letter, answer) = (typed[i..i + 1], named.trim_prefix("Answer "))
@@ -512,7 +513,8 @@ fn marked_by_hand(key_rows: [Row], typed: Str) -> Text {
     )
   }
 
-  "{text}\n{totals}"
+  options = printed_key.labels[2].words.cut_text("turned sheet ").1 else panic("there's no footer")
+  "{text}\n{totals}Marked as {options}. Check these against the foot of your sheet.\n"
 }
 
 type Pick = Int where 0 <= it <= 4
@@ -520,8 +522,9 @@ type Picks = List<Pick> where 1 <= it.size <= 4
 
 fn as_typed(picks: Picks) -> Text { picks.map(pick => "ABCD-"[pick..pick + 1]).join("") }
 
+// These are written as in a footer.
 fn options_for(seed: u64, picks: Picks, level: Grade?) -> Text {
-  "-s {seed} -n {picks.size}" + (level.map(asked => " -g {asked.name}") else "")
+  "--seed {seed} --questions {picks.size}" + (level.map(asked => " --grade {asked.name}") else "")
 }
 
 test "mark agrees with someone who marks by hand from the key" (
@@ -532,8 +535,9 @@ test "mark agrees with someone who marks by hand from the key" (
   set_time_limit(120s)
   options = options_for(seed, picks, level)
   with_tool(() => {
-    expect output_of("mark {options} --answers {as_typed(picks)}")
-      == marked_by_hand(read_page(output_of("key {options}")).rows, as_typed(picks))
+    marked = output_of("mark {options} --answers {as_typed(picks)}")
+    expect marked == marked_by_hand(read_page(output_of("key {options}")), as_typed(picks))
+    expect marked.contains("\nMarked as {options}. ")
   })
 }
 
@@ -661,13 +665,13 @@ test "with mirrors only, all four commands are about the same question" (
   options = "{options_for(seed, [chosen], level)} --mirrors-only"
   typed = as_typed([chosen])
   with_tool(() => {
-    (asked, answered) = (saved_page("sheet {options}").rows, saved_page("key {options}").rows)
-    check_question(asked[0], answered[0])
-    expect calls_three_choices_mirror_images(answered[0])
+    (asked, answered) = (saved_page("sheet {options}").rows, saved_page("key {options}"))
+    check_question(asked[0], answered.rows[0])
+    expect calls_three_choices_mirror_images(answered.rows[0])
 
     marked = output_of("mark {options} --answers {typed}")
     expect marked == marked_by_hand(answered, typed)
-    expect marked.ends_with("Fooled by a moved arm: 0 of 0\n")
+    expect marked.contains("\nFooled by a moved arm: 0 of 0\nMarked as {options}. ")
 
     drawn = saved_page("mistakes {options} --answers {typed}").rows
     expect drawn.size == marked.count("wrong")
