@@ -32,8 +32,10 @@
     view.
 13. With `--mirrors-only`, every wrong choice is a mirror image, and `sheet`, `key`, `mark` and
     `mistakes` are all about the same questions.
-14. Without `--mirrors-only`, every sheet, key, mark and page of mistakes stays exactly as it was
-    before there was such a switch.
+14. Every seed keeps its questions, letters and pictures. Without `--mirrors-only`, every sheet, key,
+    mark and page of mistakes stays exactly as it was before there was such a switch, except as the
+    rules below require.
+15. `mark` always ends by naming exactly the options that it marked by, written as in a footer.
 
 ## Other rules
 - A chain has 9 to 12 cubes in four or five arms, and doesn't touch itself, even at a corner.

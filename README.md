@@ -51,9 +51,17 @@ Then mark it, with the same options. Give a letter from A to D for each question
     Hard: 3 of 7
     Fooled by a mirror image: 3 of 14
     Fooled by a moved arm: 3 of 18
+    Marked as --seed 7 --questions 20. Check these against the foot of your sheet.
 
-The last two lines count only the questions that you answered and that offered such a decoy. Now see
-why those six answers were wrong:
+The "Fooled by" lines count only the questions that you answered and that offered such a decoy.
+
+`mark` can't know which sheet you hold. If you leave out or change an option, it may mark your answers
+against other questions, so check its last line against the foot of your sheet. To mark just one page,
+keep the whole test's `--questions`, and give blanks for the rest. For page 1, that's:
+
+    out/turned mark -s 7 -n 20 --answers "CCBBC ----- ----- -----"
+
+Now see why six of the twenty answers were wrong:
 
     out/turned mistakes -s 7 -n 20 --answers "ccbac, dadbc, -c-dc, bcbbd" -o mistakes.svg
 
@@ -81,7 +89,7 @@ commands. The questions and their letters are unrelated to those of the same see
     out/turned mistakes -s 7 --mirrors-only --answers ABCDA -o mistakes.svg
     out/turned key -s 7 --mirrors-only -o key.svg
 
-The last line of `mark` is then always "Fooled by a moved arm: 0 of 0". These questions take longer to
+`mark` then always says "Fooled by a moved arm: 0 of 0". These questions take longer to
 find, so a test of twenty takes about three seconds.
 
 ## What's proved
@@ -115,6 +123,8 @@ way that a shape is turned in a picture.
   with `--mirrors-only` they give a slight one (see NOTES.md).
 - An answer is marked right exactly when it's the recorded one, and so exactly when its shape matches
   the reference. Reading the letters that you typed is only tested.
+- The quiz that `mark` is given to name is the one that its marks came from. Writing out its options is
+  only tested.
 - The right, blank and fooled counts add up to the number of questions, and the grades' counts add up
   to the score.
 - A blank's mark holds only its grade, and is worked out without making its question. The list of

@@ -77,6 +77,9 @@ fn refuse(message: LogLine) -> u8 { cli.report(cli.invalid("turned", message)) }
 
 // Whatever can be refused comes before the output is opened, so that a refusal makes nothing.
 fn run(options: Options) {
+  // The quiz that `mark` names is the one that it marked by.
+  claim before report.of(named, marked) { marks.of(named, _) returned marked }
+
   seed = options.seed else u64(Random.below(new_seed_limit))
   decoys: Decoys = if options.mirrors_only { :mirrors_only } else { :mixed }
   quiz = Quiz { seed, count: options.questions, grade: options.grade, decoys }
@@ -92,7 +95,7 @@ fn run(options: Options) {
     }
     :mark => {
       marked = mark_answers(quiz, options)
-      io.save_or_print(out, add => add(report.of(marked)))
+      io.save_or_print(out, add => add(report.of(quiz, marked)))
     }
     :mistakes => {
       found = mistakes.among(mark_answers(quiz, options))

@@ -308,6 +308,7 @@ test "mark has a line for each question, and then the totals" with scenarios {
       Hard: 1 of 2
       Fooled by a mirror image: 1 of 3
       Fooled by a moved arm: 1 of 4
+      Marked as --seed 7 --questions 5. Check these against the foot of your sheet.
 
       """
   })
@@ -342,6 +343,7 @@ test "answers may be in lower case, and in groups" with scenarios {
       Hard: 3 of 7
       Fooled by a mirror image: 3 of 14
       Fooled by a moved arm: 3 of 18
+      Marked as --seed 7 --questions 20. Check these against the foot of your sheet.
 
       """
   })
@@ -357,6 +359,7 @@ test "answers may begin with a blank, and a grade that the quiz lacks has no lin
       Hard: 2 of 3
       Fooled by a mirror image: 0 of 2
       Fooled by a moved arm: 0 of 2
+      Marked as --seed 7 --questions 3 --grade hard. Check these against the foot of your sheet.
 
       """
   })
@@ -380,6 +383,7 @@ test "a blank's decoys aren't counted, and a kind that was never offered still h
       Hard: 1 of 3
       Fooled by a mirror image: 0 of 0
       Fooled by a moved arm: 1 of 2
+      Marked as --seed 7 --questions 8. Check these against the foot of your sheet.
 
       """
   })
@@ -543,7 +547,8 @@ test "mark agrees with someone who marks by hand from the key" (
 
 test "a quiz that's all blank is marked the same whatever its seed" (seed: u64) with scenarios {
   with_tool(() => {
-    expect output_of("mark -s {seed} --answers -----") == output_of("mark -s 7 --answers -----")
+    expect output_of("mark -s {seed} --answers -----")
+      == output_of("mark -s 7 --answers -----").replace("--seed 7 ", "--seed {seed} ")
   })
 }
 
@@ -696,6 +701,7 @@ test "mark keeps its form with mirrors only" with scenarios {
       Hard: 0 of 2
       Fooled by a mirror image: 0 of 0
       Fooled by a moved arm: 0 of 0
+      Marked as --seed 7 --questions 5 --mirrors-only. Check these against the foot of your sheet.
 
       """
     expect output_of("mark -s 7 -n 2 -g hard --answers -,- --mirrors-only") == """
@@ -705,6 +711,7 @@ test "mark keeps its form with mirrors only" with scenarios {
       Hard: 0 of 2
       Fooled by a mirror image: 0 of 0
       Fooled by a moved arm: 0 of 0
+      Marked as --seed 7 --questions 2 --grade hard --mirrors-only. Check these against the foot of your sheet.
 
       """
   })
@@ -724,6 +731,7 @@ test "without the switch, seed 7 still has its answers and both kinds of decoy" 
       Hard: 2 of 2
       Fooled by a mirror image: 0 of 4
       Fooled by a moved arm: 0 of 5
+      Marked as --seed 7 --questions 5. Check these against the foot of your sheet.
 
       """
   })

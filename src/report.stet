@@ -1,10 +1,12 @@
-// The text that `mark` prints: a line for each question, and then the totals. It's made from the
-// marks alone, which know only the grade of a blank.
+// The text that `mark` prints: a line for each question, the totals, and which quiz was marked. It's
+// made from the quiz's options and the marks alone, which know only the grade of a blank.
 import ./grade { Grade }
 import ./marks { Mark, Total, blank_count, fooled_by, score, score_at }
-import ./quiz
+import ./quiz { Quiz }
 
-pub fn of(marked: [Mark]) -> Text {
+pub fn of(quiz: Quiz, marked: [Mark]) -> Text {
+  claim Quiz.question never called
+
   var report = ""
   for at, mark in marked { report.add("{at + 1} {verdict(mark)}\n") }
 
@@ -16,6 +18,7 @@ pub fn of(marked: [Mark]) -> Text {
 
   report.add("Fooled by a mirror image: {share(fooled_by(marked, :mirrored))}\n")
   report.add("Fooled by a moved arm: {share(fooled_by(marked, :moved))}\n")
+  report.add("Marked as {quiz.options()}. Check these against the foot of your sheet.\n")
   report
 }
 

@@ -55,9 +55,13 @@ grep -qx 'Score: 0 of 131000, 130999 blank' marks.txt
 "$PROGRAM" mistakes --seed 1 --questions 131000 --answers "$long" --page 1 > mistakes.svg
 grep -q '>131000<' mistakes.svg
 
-# Without --mirrors-only, marks and mistakes are byte for byte what they were before that switch.
+# Without --mirrors-only, these marks and mistakes are byte for byte what they were before that
+# switch, but for the line that names the quiz.
 typed='ccbac, dadbc, -c-dc, bcbbd'
-test "$("$PROGRAM" mark -s 7 -n 20 --answers "$typed" | cksum)" = '1761778679 778'
+"$PROGRAM" mark -s 7 -n 20 --answers "$typed" > marks.txt
+test "$(sed '$d' marks.txt | cksum)" = '1761778679 778'
+check='Check these against the foot of your sheet.'
+test "$(tail -n 1 marks.txt)" = "Marked as --seed 7 --questions 20. $check"
 test "$("$PROGRAM" mistakes -s 7 -n 20 --answers "$typed" | cksum)" = '1099549203 54891'
 test "$("$PROGRAM" mistakes -s 7 -n 20 --answers "$typed" --page 2 | cksum)" = '2494940871 9976'
 
@@ -67,6 +71,7 @@ test "$(grep -c 'mirror image.*mirror image.*mirror image' key.svg)" = 20
 wrong=$(sed -n 's/.*>Answer \(.\)<.*/\1/p' key.svg | tr -d '\n' | tr ABCD BCDA)
 "$PROGRAM" mark -s 2 -n 20 --mirrors-only --answers "$wrong" > marks.txt
 grep -qx 'Fooled by a mirror image: 20 of 20' marks.txt
-test "$(tail -n 1 marks.txt)" = 'Fooled by a moved arm: 0 of 0'
+test "$(tail -n 2 marks.txt)" = "Fooled by a moved arm: 0 of 0
+Marked as --seed 2 --questions 20 --mirrors-only. $check"
 "$PROGRAM" mistakes -s 2 -n 20 --mirrors-only --answers "$wrong" > mistakes.svg
 test "$(grep -c 'stroke-dasharray' mistakes.svg)" = 20
