@@ -265,11 +265,11 @@ test "page 1 of a sheet with a new seed names the options that make it again" wi
 }
 
 // A refusal exits with 2, says why, and neither prints nor saves anything.
-fn expect_refusal(arguments: Str, message: Str) {
+fn expect_refusal(arguments: Str, message: Str, advice: Str = "") {
   with_tool(() => {
     for out in ["", "-o made", "-o missing/made"] {
       expect run_command("{arguments} {out}")
-        == CommandResult { exit_code: 2, stderr: "turned: {message} (see --help)\n" }
+        == CommandResult { exit_code: 2, stderr: "turned: {message} (see --help)\n{advice}" }
     }
 
     expect read_file("made") is none
@@ -466,6 +466,16 @@ test "answers that can't be marked are refused" with scenarios {
     ("-s 7 --answers ''", "--answers has 0, but --questions is 5"),
   )
   expect_refusal("{each("mark", "mistakes")} {options}", message)
+}
+
+const use_quotes = "turned: if --answers has spaces, put it in quotes\n"
+
+test "answers with spaces but no quotes are refused with a word about quotes" with scenarios {
+  (arguments, message) = each(
+    ("mark -s 7 --answers CC CBB", "it doesn't take any operands"),
+    ("mistakes -s 7 -n 20 --answers ccbac, dadbc, -c-dc, bcbbd", "unknown option -c"),
+  )
+  expect_refusal(arguments, message, use_quotes)
 }
 
 test "a command refuses an option that isn't its own" with scenarios {
