@@ -478,6 +478,57 @@ test "answers with spaces but no quotes are refused with a word about quotes" wi
   expect_refusal(arguments, message, use_quotes)
 }
 
+type Groups = List<Picks> where 2 <= it.size <= 4
+
+test "however answers are split, leaving out the quotes gets a refusal that says what's wrong" (
+  groups: Groups,
+  has_commas: Bool,
+) with scenarios {
+  typed = groups.map(group => as_typed(group)).join(if has_commas { ", " } else { " " })
+  count = groups.sum(group => group.size)
+  with_tool(() => {
+    for command in ["mark", "mistakes"] {
+      ran = run_command("{command} -s 7 -n {count} --answers {typed}")
+      expect ran.exit_code == 2 and ran.stdout == ""
+
+      // On any command line, a lone -- only ends the options, and the program never sees it.
+      if typed.cut(' ').1 == "--" {
+        expect ran.stderr.contains("--answers has {count - 2}, but --questions is {count}")
+      } else {
+        expect ran.stderr.ends_with(use_quotes)
+      }
+    }
+  })
+}
+
+test "any stray word or unknown option gets that advice, but only after mark or mistakes"
+    with scenarios {
+  (stray, message) = each(
+    ("CBB", "it doesn't take any operands"),
+    ("-", "it doesn't take any operands"),
+    ("-- CBB", "it doesn't take any operands"),
+    ("--mirrors-only CBB", "it doesn't take any operands"),
+    ("CBB --mirrors-only=no", "--mirrors-only doesn't take a value"),
+    ("-c-", "unknown option -c"),
+    ("--C", "unknown option --C"),
+    ("-----", "unknown option -----"),
+    ("--see 7", "unknown option --see. Did you mean --seed?"),
+    ("-seed 7", "--seed needs two dashes (or write each letter as a separate option)"),
+  )
+  (command, advice) =
+    each(("mark", use_quotes), ("mistakes", use_quotes), ("sheet", ""), ("key", ""))
+  expect_refusal("{command} {stray}", message, advice)
+}
+
+test "other faults don't get it" with scenarios {
+  (arguments, message) = each(
+    ("-c mark", "unknown option -c"),
+    ("mark -s x", "--seed has to be an integer"),
+    ("mistakes --mirrors-only=no", "--mirrors-only doesn't take a value"),
+  )
+  expect_refusal(arguments, message)
+}
+
 test "a command refuses an option that isn't its own" with scenarios {
   (arguments, message) = each(
     ("mark --page 1", "mark doesn't take --page"),
