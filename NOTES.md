@@ -67,6 +67,9 @@
   no wrong answers, `mistakes` says so, and has one page.
 - `mark` refuses `--page`, and `sheet` and `key` refuse `--answers`. Every refusal exits with 2, names
   the option, and makes nothing.
+- When `mark` or `mistakes` is followed by a stray word or an unknown option, the refusal has a second
+  line, "if --answers has spaces, put it in quotes". It's left out if an earlier fault stops the reading,
+  as in `mark --mirrors-only=no CBB`. A lone `--` only ends the options, so it isn't a stray word.
 - In `--answers`, only spaces and commas are ignored, so a tab or a line break is refused. The message
   for the wrong number of answers has both counts.
 - Blanks count in the score and the grades, but never as right. With none, the score still reads

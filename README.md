@@ -36,7 +36,7 @@ Choose a seed, and print the test five questions to a page:
     done
 
 Then mark it, with the same options. Give a letter from A to D for each question, in either case, or
-`-` for a blank. Spaces and commas are ignored.
+`-` for a blank. Spaces and commas are ignored, but answers with spaces need quotes.
 
     out/turned mark -s 7 -n 20 --answers "ccbac, dadbc, -c-dc, bcbbd"
 

@@ -58,7 +58,15 @@ Options is cli.Cli {
 const new_seed_limit = 1_000_000
 
 fn main() -> u8 {
-  options = cli.read<Options>("turned") catch e { return cli.report(e) }
+  options = cli.read<Options>("turned") catch e {
+    code = cli.report(e)
+    if may_lack_quotes(e) {
+      Log.line("turned: if --answers has spaces, put it in quotes")
+    }
+
+    return code
+  }
+
   run(options) catch e {
     return match e {
       paging.PastTheEnd(pages) => refuse("--page is past the last page, which is {pages.last_page}")
@@ -71,6 +79,13 @@ fn main() -> u8 {
   }
 
   0
+}
+
+// Without quotes, each group of answers after the first is a stray word, or looks like an option if
+// it begins with a blank. No command takes an operand, so any that was counted is stray.
+fn may_lack_quotes(e: cli.Error) -> Bool {
+  Command.from_name(e.command) is some(:mark | :mistakes)
+    and (e.operand_count > 0 or e.reason is :unknown_option | :two_dashes)
 }
 
 fn refuse(message: LogLine) -> u8 { cli.report(cli.invalid("turned", message)) }
