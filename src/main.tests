@@ -632,6 +632,22 @@ test "mistakes has a row for each wrong answer, and pages of five of those" with
   })
 }
 
+fn notes_in(row: Row) -> List<Text> {
+  row.labels.map(label => label.words).filter(words => words.starts_with("The first two"))
+}
+
+test "a mistake says so when its zigzag stands on end, and other rows keep their notes"
+    with scenarios {
+  tipped = "The first two are tipped over, to keep them clear."
+  another_side = "The first two are seen from another side, to keep them clear."
+  with_tool(() => {
+    page = saved_page("mistakes -s 11 -g easy --answers AAAAA")
+    expect numbers_on(page) == ["1", "2", "3", "5"]
+    expect page.rows.map(row => notes_in(row).join("")) == ["", another_side, tipped, ""]
+    expect notes_in(saved_page("mistakes -s 11 -g easy --answers --C--").rows[0]) == [tipped]
+  })
+}
+
 test "with no wrong answers, mistakes says so on one page" with scenarios {
   options = "--answers {each("CC", "C-", "--")} {each("", "--page 1")}"
   with_tool(() => {
