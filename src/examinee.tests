@@ -131,6 +131,19 @@ fn Chain.toward_viewer(self) -> Vector {
   Vector { x: frame[0].z, y: frame[1].z, z: frame[2].z }
 }
 
+// Whether the two can be matched up so that the same side is on top. Both have to be upright.
+pub fn Chain.has_the_same_side_up_as(self, other: Chain) -> Bool {
+  @walks_along(other).any(walked => walked.upward().dot(@upward()) > 0.5)
+}
+
+// Which way is up, in terms of the chain's own frame. Only an upright edge has no slant at all.
+fn Chain.upward(self) -> Vector {
+  [x, y, z] = @frame().map(axis => if axis.x.abs() < 0.005 { axis.y.round() } else { 0.0 })
+    else panic("a frame has three axes")
+  expect x.abs() + y.abs() + z.abs() == 1.0
+  Vector { x, y, z }
+}
+
 pub fn Chain.in_a_mirror(self) -> Chain {
   Chain { steps: @steps.map(step => Vector { ..step, x: -step.x }) }
 }

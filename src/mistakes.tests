@@ -1,3 +1,4 @@
+import random
 import ./examinee { Chain, read_chain, read_scale }
 import ./inspector { expect_a_clear_view, inspect }
 import ./key
@@ -32,6 +33,18 @@ fn stands_like(figure: Figure, other: Figure) -> Bool {
 }
 
 const another_side = "The first two are seen from another side, to keep them clear."
+const tipped_over = "The first two are tipped over, to keep them clear."
+
+// What a row should say of its first picture, going by that and the sheet's alone.
+fn notes_for(first: Figure, on_sheet: Figure) -> List<Text> {
+  if stands_like(first, on_sheet) {
+    []
+  } else if read_chain(first).has_the_same_side_up_as(read_chain(on_sheet)) {
+    [another_side]
+  } else {
+    [tipped_over]
+  }
+}
 
 // Compares a row with the question's rows on the sheet and in the key.
 fn check_row(row: Row, asked: Row, answered: Row, chosen: Letter) {
@@ -48,7 +61,8 @@ fn check_row(row: Row, asked: Row, answered: Row, chosen: Letter) {
     "Answer {asked.caption(answer)}, as on the sheet",
   ]
   expect stands_like(mine, asked.figures[chosen + 1]) and stands_like(right, answer)
-  expect stands_like(first, asked.figures[0]) != row.says(another_side)
+  expect row.labels.map(label => label.words).filter(words => words.starts_with("The first two"))
+    == notes_for(first, asked.figures[0])
 
   // Walked from their red ends, pictures 1 and 4 are one shape, and so are 2 and 3.
   reference = read_from_the_red_end(first, :amber)
@@ -116,4 +130,41 @@ test "so do the rows of a quiz of mirrors only" {
   set_time_limit(120s)
   rows = check_every_mistake(Quiz { seed: 7, count: 3, grade: none, decoys: :mirrors_only })
   expect rows.all(row => row.dashed_lines.size == 1)
+}
+
+// Few mistakes are drawn far from the sheet's view, so this searches for a question that has one.
+fn has_a_far_side(asked: Question) -> Bool {
+  asked.lineup.choices.any(choice => {
+    first = comparison.of(asked.reference, choice).reference
+    asked.reference.pose.degrees_to(first.pose) > 70.0
+  })
+}
+
+test "a row that's far from the sheet's view says truly whether it's tipped over" (
+  from: u64,
+  level: grade.Grade,
+) {
+  set_time_limit(240s)
+  var rng = random.new(from)
+  loop {
+    asked = Quiz { seed: u64(rng.below(1_000_000)), count: 1, grade: level }
+    if has_a_far_side(asked.question(1)) {
+      _ = check_every_mistake(asked)
+      return
+    }
+  }
+}
+
+// Each of these has a mistake with other cubes on top. In the first two, that looks just the same.
+test "a symmetric shape is tipped over only if it looks it" {
+  set_time_limit(120s)
+  (seed, level, is_tipped) = each(
+    (10058, grade.Grade.hard, false),
+    (10392, grade.Grade.easy, false),
+    (3996, grade.Grade.easy, true),
+  )
+  asked = Quiz { seed: u64(seed), count: 4, grade: level }
+  expect has_a_far_side(asked.question(4))
+  expect asked.question(4).reference.shape.symmetries().size == 2
+  expect check_every_mistake(asked).any(row => row.says("4") and row.says(tipped_over)) == is_tipped
 }
