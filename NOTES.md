@@ -36,6 +36,8 @@
     mark and page of mistakes stays exactly as it was before there was such a switch, except as the
     rules below require.
 15. `mark` always ends by naming exactly the options that it marked by, written as in a footer.
+16. A mistake says "tipped over" exactly when the side that's on top on the sheet isn't on top in
+    picture 1.
 
 ## Other rules
 - A chain has 9 to 12 cubes in four or five arms, and doesn't touch itself, even at a corner.
@@ -79,6 +81,9 @@
 - The same end arm is red in all four pictures of a mistake: the one that moved, or for a mirror image
   the key's red arm.
 - Picture 1 of a mistake stands as on the sheet, unless picture 2 wouldn't be clear. Then both are seen
-  upright from a nearby side, at least 25° away, and the row says so.
+  from the nearest clear side that's at least 25° away, with the cubes upright. The row says "tipped
+  over" or else "seen from another side".
+- A symmetric shape can look the same with other cubes on top. It's called tipped over only if no way of
+  matching picture 1 to the sheet, which has no red arm, keeps the same side on top.
 - The footer of `mistakes` has the command for the whole sheet, and not for the key, which would give
   my blanks away.

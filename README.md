@@ -73,7 +73,9 @@ Each wrong answer gets a row of four pictures, with the same end arm red in all 
 3. Your choice, as on the sheet.
 4. The answer, as on the sheet.
 
-If picture 2 wouldn't be clear, the first two are seen from another side, and the row says so.
+If picture 2 wouldn't be clear, the first two are seen from another side, and the row says so. Now and
+then that tips the shape over, so that a zigzag that lies flat on the sheet may stand on end. The row
+then says "The first two are tipped over, to keep them clear."
 
 To print the six rows, add `--page 1` and then `--page 2`. The key has pages too, as in
 `out/turned key -s 7 -n 20 --page 3`. The key shows every answer, but `mark` and `mistakes` give away
@@ -176,7 +178,8 @@ areas and angles, and finding cubes that line up, are only tested.
   - The four choices are all blue, and two of one shape are at least 30° apart. The reference is
     upright. A row's pictures have one scale, and don't run into each other or off the page.
   - They compare each mistake with the sheet and the key, and expect the reflection about its dashed
-    line or just the one arm moved, with the same arm red in all four pictures.
+    line or just the one arm moved, with the same arm red in all four pictures. They work out
+    from the pictures whether it should say "tipped over", "from another side" or neither.
   - A page has the rows of the whole. Without `--mirrors-only`, a sample sheet, key, set of marks and
     page of mistakes keep their checksums.
   - Five rows fit in 210 by 275 mm, with the heading above them and the footer below.

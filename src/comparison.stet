@@ -8,7 +8,8 @@ import ./view { View, is_fit_for_the_sheet }
 // Any nearer than this, another side would hardly look like one.
 const least_tilt = 25.0
 
-// The sides to try when the sheet's won't do. Each is upright, and seen from a little above.
+// The sides to try when the sheet's won't do. Each is seen from a little above, with the cubes
+// upright, though the shape may have any side on top.
 const sides: List<Pose> = [25.0, 35.0, 45.0, 55.0, 65.0].flat_map(
   yaw => [20.0, 30.0].flat_map(
     pitch => grid.rotations.map(rotation => space.upright(yaw, pitch).after(rotation))
@@ -51,6 +52,13 @@ pub fn of(on_sheet: View, decoy: Choice) -> Comparison {
   }
 
   panic("a test finds such a side for every chain and each of its decoys")
+}
+
+// Whether the side that's on top on the sheet no longer is. A symmetric shape looks the same in
+// several poses, and isn't tipped over if any of them keeps that side on top.
+pub fn Comparison.is_tipped_over(self, on_sheet: View) -> Bool {
+  on_sheet.shape.symmetries()
+    .all(symmetry => @reference.pose.after(symmetry).top_side() != on_sheet.pose.top_side())
 }
 
 // A moved arm leaves the other cubes in their cells, so the same pose draws them just as before.

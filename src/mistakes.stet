@@ -98,7 +98,12 @@ fn draw_row(question: Question, chosen: Letter) -> Html {
     draw_panels(panels(question, chosen, compared)),
   ]
   if compared.is_from_another_side {
-    note = "The first two are seen from another side, to keep them clear."
+    note = if compared.is_tipped_over(question.reference) {
+      "The first two are tipped over, to keep them clear."
+    } else {
+      "The first two are seen from another side, to keep them clear."
+    }
+
     parts.push(svg.text(page.left + 316.0, 18.0, note_font, note))
   }
 

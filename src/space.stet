@@ -1,6 +1,6 @@
 // Directions, turns and poses in the viewer's space, where x points right, y points up and z points
 // at the viewer.
-import ./grid { Cell, Rotation }
+import ./grid { Cell, Direction, Rotation }
 
 pub data Vector { x: F64, y: F64, z: F64 }
 
@@ -58,6 +58,11 @@ pub fn upright(yaw: F64, pitch: F64) -> Pose {
 
 pub fn Pose.place(self, cell: Cell) -> Vector {
   @x.times(F64(cell.x)).plus(@y.times(F64(cell.y))).plus(@z.times(F64(cell.z)))
+}
+
+// Which of the shape's own sides faces most nearly up.
+pub fn Pose.top_side(self) -> Direction {
+  Direction.all.max_by(side => @place(side.step()).y) else panic("there are six sides")
 }
 
 pub fn Pose.turned(self, turn: Turn) -> Pose {
