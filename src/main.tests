@@ -256,6 +256,17 @@ test "the last page may have one row, however long the quiz is" with scenarios {
   })
 }
 
+test "a ten-digit number stands apart from its answer, and a shorter one's row is as it was"
+    with scenarios {
+  with_tool(() => {
+    rows = saved_page("key -s 7 -n 1000000000 --page 200000000").rows
+    expect rows[3].says("999999999") and rows[3].labels[1].left == 120.0
+    [number, answer, decoys, ..] = rows[4].labels else panic("it's a key")
+    expect number.words == "1000000000" and answer.words == "Answer D"
+    expect number.right + 4.0 < answer.left and answer.right + 4.0 < decoys.left
+  })
+}
+
 test "page 1 of a sheet with a new seed names the options that make it again" with scenarios {
   with_tool(() => {
     sheet = output_of("sheet -n 6 --page 1")

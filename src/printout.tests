@@ -1,5 +1,6 @@
 // Reads what's on a page back from its SVG. It refuses markup that it doesn't know, since an extra
 // attribute could move, hide or mark a picture. Here y points up, as it does in the viewer's space.
+import ./helvetica
 import ./space { Vector }
 
 pub data Color { red: Int, green: Int, blue: Int }
@@ -8,7 +9,7 @@ pub data Patch { corners: List<Vector>, color: Color }
 // The patches are in the order in which they're painted.
 pub data Figure { patches: List<Patch>, outline_width: F64 }
 
-pub data Label { at: Vector, size: F64, words: Text }
+pub data Label { at: Vector, left: F64, right: F64, size: F64, words: Text }
 pub data Circle { center: Vector, radius: F64 }
 pub data Line { points: List<Vector>, color: Color }
 
@@ -120,8 +121,16 @@ const label_pattern =
   `<text x="*" y="*" font-size="*" font-weight="*" fill="*" text-anchor="*">*</text>`
 
 fn read_label(line: Str) -> Label? {
-  some([x, y, size, _, _, _, words]) = fields(line, label_pattern) else return none
-  Label { at: place(x, y), size: number(size), words }
+  some([x, y, size, weight, _, anchor, words]) = fields(line, label_pattern) else return none
+  width = helvetica.width_of(words, number(size), is_bold: weight != "400")
+  left = number(x) - match anchor {
+    "start" => 0.0
+    "middle" => width / 2.0
+    "end" => width
+    else => panic("that isn't an anchor")
+  }
+
+  Label { at: place(x, y), left, right: left + width, size: number(size), words }
 }
 
 const line_pattern = `<polyline points="*" fill="none" stroke="#*" stroke-width="*"/>`
