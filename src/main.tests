@@ -2,6 +2,7 @@
 import server/scenarios { CommandResult, read_file, run_command }
 import ./examinee { read_chain }
 import ./printout { Page, Row, read_page }
+import ./proofreader { proofread }
 
 fn with_tool(scene: fn()) { scenarios.run(main, autostart: false, scene) }
 
@@ -154,6 +155,7 @@ const margin = 20.0
 
 // Up to five questions fit A4 and Letter, with the heading above them and the footer below.
 fn check_layout(page: Page) {
+  proofread(page)
   expect page.width == 4.0 * 210.0
   if page.rows.size <= 5 { expect page.height <= 4.0 * 275.0 }
   [title, instructions, footer] = page.labels else panic("a page has a heading and a footer")
@@ -264,6 +266,26 @@ test "a ten-digit number stands apart from its answer, and a shorter one's row i
     [number, answer, decoys, ..] = rows[4].labels else panic("it's a key")
     expect number.words == "1000000000" and answer.words == "Answer D"
     expect number.right + 4.0 < answer.left and answer.right + 4.0 < decoys.left
+  })
+}
+
+// Digits are all as wide as each other, so only how many there are matters.
+type SeedDigits = Int where 1 <= it <= 20
+type CountDigits = Int where 1 <= it <= 10
+
+test "the last page is well laid out, however long its numbers are" (
+  seed_digits: SeedDigits,
+  count_digits: CountDigits,
+  level: Grade?,
+  is_mirrors_only: Bool,
+) with scenarios {
+  set_time_limit(120s)
+  count = 10.pow(count_digits - 1) + 1
+  var options = "-s {"1".repeat(seed_digits)} -n {count} --page {count.ceil_div(5)}"
+  if level is some(asked) { options.add(" -g {asked.name}") }
+  if is_mirrors_only { options.add(" --mirrors-only") }
+  with_tool(() => {
+    for command in ["sheet", "key"] { check_layout(read_page(output_of("{command} {options}"))) }
   })
 }
 

@@ -3,6 +3,7 @@ import ./examinee { Chain, read_chain, read_scale }
 import ./inspector { expect_a_clear_view, inspect }
 import ./key
 import ./printout { Figure, Page, Row, read_page }
+import ./proofreader { proofread }
 import ./sheet
 import ./space
 import ./grade
@@ -10,7 +11,9 @@ import ./grade
 fn page_of(draw: fn(fn([u8]) fails io.Error) fails io.Error) -> Page {
   var drawn = List<u8>()
   draw(bytes => drawn.extend(bytes))
-  read_page(drawn.utf8() else panic("SVG is text"))
+  printed = read_page(drawn.utf8() else panic("SVG is text"))
+  proofread(printed)
+  printed
 }
 
 // Reads a chain so that it starts with its red cubes, which have to be a whole end arm and no more.
@@ -167,4 +170,23 @@ test "a symmetric shape is tipped over only if it looks it" {
   expect has_a_far_side(asked.question(4))
   expect asked.question(4).reference.shape.symmetries().size == 2
   expect check_every_mistake(asked).any(row => row.says("4") and row.says(tipped_over)) == is_tipped
+}
+
+// No command line holds enough answers for the longest of these, so this draws the rows directly.
+test "a row's words stand apart, however long its number is" {
+  set_time_limit(120s)
+  asked = Quiz { seed: 7, count: 4294967295, grade: :medium }
+  first = 10.pow(each(0..10))
+  var found = List<Mistake>()
+  for number in first..first + 5 {
+    answer = asked.question(number).lineup.answer
+    for chosen in 0..4 {
+      if chosen != answer { found.push(Mistake { number, chosen }) }
+    }
+  }
+
+  span = paging.select(found.size, none)
+  rows = page_of(add => write(asked, found, span, add)).rows
+  expect rows.size == 15
+  if first == 1_000_000_000 { expect rows.any(row => row.says(another_side)) }
 }
