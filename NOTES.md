@@ -58,6 +58,7 @@
   of a face's area, arms hide at most one face's area of each other, and no two cubes line up so as
   to look joined.
 - All the pictures in a row have the same scale. Nothing on a page overlaps or is cut off.
+- A ten-digit question number moves its row's heading and note 2.5 mm to the right.
 - The key shows the turn in four equal steps beside its axis, colors one end arm red, and says what
   each decoy is. Its outlines are half as wide as the sheet's.
 - Without `--grade`, the first third of the questions are easy, the next medium and the last hard.

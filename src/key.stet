@@ -19,7 +19,7 @@ pub fn write(quiz: Quiz, span: Span, add: fn([u8]) fails io.Error) {
 
   page.write(span, labels, at => {
     number = at + 1
-    page.Row { number, contents: draw_row(quiz.question(number)) }
+    page.Row { number, contents: draw_row(number, quiz.question(number)) }
   }, add)
 }
 
@@ -43,11 +43,11 @@ fn column(stage: Int) -> Box {
   Box { left: left + 8.0, top: 32.0, width: 120.0, height: 130.0 }
 }
 
-fn draw_row(question: Question) -> Html {
+fn draw_row(number: Int, question: Question) -> Html {
   answer = "Answer {quiz.letters[question.lineup.answer]}"
   note_font = Font { size: 12, color: svg.faint_ink }
   grade = "{question.grade().title}, {question.degrees}°"
-  left = page.left + dial_width
+  left = page.heading_left(number)
   Html.join([
     svg.text(left, 19.0, Font { size: 15, weight: 700 }, answer),
     svg.text(left + 90.0, 18.0, note_font, describe_decoys(question)),

@@ -60,7 +60,7 @@ pub fn write(quiz: Quiz, found: [Mistake], span: Span, add: fn([u8]) fails io.Er
 
   page.write(span, labels, at => {
     Mistake { number, chosen } = found[at]
-    page.Row { number, contents: draw_row(quiz.question(number), chosen) }
+    page.Row { number, contents: draw_row(number, quiz.question(number), chosen) }
   }, add)
 }
 
@@ -80,7 +80,7 @@ spec fn shows_the_mistake(shown: [Panel], question: Question, chosen: Letter) ->
     and every panel in shown { is_fit_for_the_sheet(panel.view) }
 }
 
-fn draw_row(question: Question, chosen: Letter) -> Html {
+fn draw_row(number: Int, question: Question, chosen: Letter) -> Html {
   claim before draw_panels(shown) { shows_the_mistake(shown, question, chosen) }
   claim before draw_panels(shown) {
     pair = comparison.of(question.reference, question.lineup.choices[chosen])
@@ -92,8 +92,9 @@ fn draw_row(question: Question, chosen: Letter) -> Html {
   heading = "You chose {quiz.letters[chosen]}: {decoy.kind.description}"
   note_font = Font { size: 12, color: svg.faint_ink }
   grade = "{question.grade().title}, {question.degrees}°"
+  left = page.heading_left(number)
   var parts: List<Html> = [
-    svg.text(page.left + 80.0, 19.0, Font { size: 15, weight: 700 }, heading),
+    svg.text(left, 19.0, Font { size: 15, weight: 700 }, heading),
     svg.text(page.right, 18.0, Font { ..note_font, anchor: :end }, grade),
     draw_panels(panels(question, chosen, compared)),
   ]
@@ -104,7 +105,7 @@ fn draw_row(question: Question, chosen: Letter) -> Html {
       "The first two are seen from another side, to keep them clear."
     }
 
-    parts.push(svg.text(page.left + 316.0, 18.0, note_font, note))
+    parts.push(svg.text(left + 236.0, 18.0, note_font, note))
   }
 
   if decoy.kind == :mirrored {

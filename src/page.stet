@@ -41,6 +41,11 @@ pub fn write(span: Span, labels: Labels, row_at: fn(Int) -> Row, add: fn([u8]) f
   add("</svg>\n")
 }
 
+// Where a row's own heading starts. There's room before it for nine digits, and a tenth pushes it on.
+pub fn heading_left(number: Int) -> F64 {
+  left + if number < 1_000_000_000 { 80.0 } else { 90.0 }
+}
+
 fn header(labels: Labels, height: Int) -> Html {
   title = svg.text(left, 56.0, Font { size: 26, weight: 700 }, labels.title)
   instructions = svg.text(left, 80.0, Font { size: 13, color: svg.faint_ink }, labels.instructions)
