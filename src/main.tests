@@ -865,3 +865,19 @@ test "the longest footer gets smaller type, but only with --mirrors-only" with s
     expect saved_page("key {options} {switch}").labels[2].size == size
   })
 }
+
+test "a long footer keeps its words, and ends no farther right than the lines between the rows"
+    with scenarios {
+  set_time_limit(120s)
+  (options, number) = each(
+    ("--questions 4294967295 --grade medium", 858993459),
+    ("--questions 500000 --grade medium --mirrors-only", 100000),
+  )
+  whole = "--seed 18446744073709551615 {options} --page {number}"
+  with_tool(() => {
+    page = saved_page("key {whole}")
+    footer = page.labels[2]
+    expect footer.words == "Page {number} of {number}. For the questions, run: turned sheet {whole}"
+    expect footer.right <= page.rows[0].lines[0].points[1].x
+  })
+}
