@@ -38,6 +38,8 @@
 15. `mark` always ends by naming exactly the options that it marked by, written as in a footer.
 16. A mistake says "tipped over" exactly when the side that's on top on the sheet isn't on top in
     picture 1.
+17. No text on any page overlaps other text or passes the margins, whatever the options. The side
+    margins are where the lines between the rows end.
 
 ## Other rules
 - A chain has 9 to 12 cubes in four or five arms, and doesn't touch itself, even at a corner.
@@ -48,7 +50,8 @@
   view is found as one of three, as the mirror images' are, so that it doesn't stand out. The sheet's
   instructions read "Which one is the first shape, turned? The others are mirror images."
 - `--mirrors-only` takes no value and has no short form. Every footer's command includes it, after any
-  `--grade` and before any `--page`. A footer of over 150 characters is in smaller type, to fit.
+  `--grade` and before any `--page`.
+- A footer is always one line. If it has over 135 characters, it's in smaller type, to fit.
 - The reference is upright, and seen from a little above. All four choices are turned from it by the
   same amount, about different axes, and are at least 30° from each other. For two mirror images of a
   symmetric shape, that holds whichever way around they're compared.

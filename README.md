@@ -183,3 +183,6 @@ areas and angles, and finding cubes that line up, are only tested.
   - A page has the rows of the whole. Without `--mirrors-only`, a sample sheet, key, set of marks and
     page of mistakes keep their checksums.
   - Five rows fit in 210 by 275 mm, with the heading above them and the footer below.
+  - No words run into others or pass the margins, for any length of seed, count and page number. This
+    goes by the widths of Helvetica, which Arial and Liberation Sans share. A viewer with none of those
+    may use a wider font.

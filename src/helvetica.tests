@@ -41,6 +41,7 @@ const bold_widths: Map<Char, Int> = by_character(bold)
 
 // This leaves out kerning, which only draws letters closer.
 pub fn width_of(words: Str, size: F64, is_bold: Bool) -> F64 {
-  thousandths = words.char_list().sum(one => if is_bold { bold_widths[one] } else { regular_widths[one] })
+  thousandths =
+    words.char_list().sum(one => if is_bold { bold_widths[one] } else { regular_widths[one] })
   F64(thousandths) * size / 1000.0
 }

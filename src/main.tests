@@ -856,13 +856,12 @@ test "--mirrors-only takes no value, has no short form, and doesn't replace a se
   expect_refusal(arguments, message)
 }
 
-// In Helvetica at size 11, the first ends 3 mm from the paper's edge, and the second would pass it.
-test "the longest footer gets smaller type, but only with --mirrors-only" with scenarios {
+test "the longest footer gets smaller type, with or without --mirrors-only" with scenarios {
   set_time_limit(120s)
-  (switch, size) = each(("", 11.0), ("--mirrors-only", 9.0))
+  switch = each("", "--mirrors-only")
   with_tool(() => {
     options = "-s 18446744073709551615 -n 4294967291 -g medium --page 858993459"
-    expect saved_page("key {options} {switch}").labels[2].size == size
+    expect saved_page("key {options} {switch}").labels[2].size == 9.0
   })
 }
 

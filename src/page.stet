@@ -13,8 +13,8 @@ const header_height = 96
 const row_height = 192
 const footer_height = 44
 
-// A footer of more characters than this could run off the paper, so it gets smaller type.
-const footer_room = 150
+// A footer of more characters than this gets smaller type, so that it can't pass `right`.
+const footer_room = 135
 
 pub data Labels { title: Text, instructions: Text, footer: Text }
 
@@ -41,7 +41,8 @@ pub fn write(span: Span, labels: Labels, row_at: fn(Int) -> Row, add: fn([u8]) f
   add("</svg>\n")
 }
 
-// Where a row's own heading starts. There's room before it for nine digits, and a tenth pushes it on.
+// Where a row's own heading starts. There's room before it for nine digits, and a tenth pushes it
+// on.
 pub fn heading_left(number: Int) -> F64 {
   left + if number < 1_000_000_000 { 80.0 } else { 90.0 }
 }

@@ -10,9 +10,10 @@ const side_margin = 40.0
 
 // Every label, placed from the page's top left corner.
 fn labels_on(page: Page) -> List<Label> {
-  page.labels + page.rows.flat_map(
-    row => row.labels.map(label => Label { ..label, at: Vector { ..label.at, y: label.at.y - row.top } })
-  )
+  page.labels + page.rows.flat_map(row => row.labels.map(label => Label {
+    ..label,
+    at: Vector { ..label.at, y: label.at.y - row.top },
+  }))
 }
 
 fn is_clear_of(label: Label, other: Label) -> Bool {
@@ -23,7 +24,8 @@ pub fn proofread(page: Page) {
   labels = labels_on(page)
   for i, label in labels {
     expect side_margin <= label.left and label.right <= page.width - side_margin
-    touched = labels[..i].filter(other => not is_clear_of(label, other) and not is_clear_of(other, label))
+    touched =
+      labels[..i].filter(other => not is_clear_of(label, other) and not is_clear_of(other, label))
     expect touched.map(other => "{other.words} runs into {label.words}") == []
   }
 }

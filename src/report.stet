@@ -1,5 +1,5 @@
-// The text that `mark` prints: a line for each question, the totals, and which quiz was marked. It's
-// made from the quiz's options and the marks alone, which know only the grade of a blank.
+// The text that `mark` prints: a line for each question, the totals, and which quiz was marked.
+// It's made from the quiz's options and the marks alone, which know only the grade of a blank.
 import ./grade { Grade }
 import ./marks { Mark, Total, blank_count, fooled_by, score, score_at }
 import ./quiz { Quiz }
