@@ -1,12 +1,7 @@
 # Notes
 
 ## Open questions about the spec
-- Is a slight lean against rule 7 acceptable on easy questions with `--mirrors-only`? Rule 8 keeps the
-  three mirror images apart, so the answer is the likeliest to share its angle of view with another
-  choice. Measuring every cube's sides and guessing by that is right about 33 times in 100 at 40° and
-  29 at 60°, where chance is 25. At other grades it's no help. Four poses that each suit both shapes
-  would end it, but in a trial an easy question took over a second, and shapes repeated twice as
-  often. For now the lean stays.
+None.
 
 ## Rules that must always hold
 1. Exactly one of my four choices is the reference, under the 24 rotations of a cube, and it's the
@@ -19,7 +14,10 @@
 5. A question's grade goes by the smallest turn that takes the reference to the answer.
 6. The key starts at the reference as I saw it, and ends at the answer as I saw it. Its arrow and
    its captions describe the turn that its stages show.
-7. Nothing on the sheet but the shapes tells me which choice is right.
+7. Nothing on the sheet but the shapes tells me which choice is right. The owner accepts one limit:
+   on easy questions with `--mirrors-only`, rule 8 makes the answer the likeliest to share its angle
+   of view with another choice. Guessing by that is right about 33 times in 100 at 40° and 29 at 60°,
+   where chance is 25.
 8. Turning the paper never makes one mirrored decoy into another. At least 25° are left between
    them, whichever way around a symmetric shape is compared.
 9. Knowing a seed's answers at one grade tells me nothing about its answers at another. Easy,

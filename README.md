@@ -24,7 +24,8 @@ program. One seed gives unrelated questions at each grade.
 | hard | 140°, 160° or 180° |
 
 Every wrong choice is made from the first shape, so comparing the four choices with each other
-usually finds the answer, even without looking at that shape. That takes mental rotation too.
+usually finds the answer, even without looking at that shape. That takes mental rotation too. Each
+question's shape is grown by itself, so a quiz can have one shape twice.
 
 It exits with 2 for a wrong option, and with 1 if it can't save the file.
 
@@ -91,8 +92,8 @@ commands. The questions and their letters are unrelated to those of the same see
     out/turned mistakes -s 7 --mirrors-only --answers ABCDA -o mistakes.svg
     out/turned key -s 7 --mirrors-only -o key.svg
 
-`mark` then always says "Fooled by a moved arm: 0 of 0". These questions take longer to
-find, so a test of twenty takes about three seconds.
+`mark` then always says "Fooled by a moved arm: 0 of 0". These questions take longer to find, so a test
+of twenty takes about three seconds.
 
 ## What's proved
 The proofs are about the questions and marks as the program records them. Getting those onto the page
@@ -158,7 +159,7 @@ areas and angles, and finding cubes that line up, are only tested.
 - That each letter is the answer about as often, and that without `--mirrors-only`, one mirrored decoy
   and two are both common at every grade.
 - That among three mirror images, the answer's cubes aren't seen more evenly than theirs. The test
-  counts 120 easy questions, so it would miss a slight lean. NOTES.md asks about one that's known.
+  counts 120 easy questions, so it would miss a slight lean. NOTES.md gives one that's accepted.
 - That a seed's questions at different grades, or with and without `--mirrors-only`, share letters and
   shapes only by chance, and that with `--grade`, a longer quiz begins with a shorter one's questions.
 - That two sample seeds keep their answers, one of them at each grade too, and the other with
@@ -181,7 +182,7 @@ areas and angles, and finding cubes that line up, are only tested.
     line or just the one arm moved, with the same arm red in all four pictures. They work out
     from the pictures whether it should say "tipped over", "from another side" or neither.
   - A page has the rows of the whole. Without `--mirrors-only`, a sample sheet, key, set of marks and
-    page of mistakes keep their checksums.
+    page of mistakes keep their checksums, leaving out the line of `mark` that names the quiz.
   - Five rows fit in 210 by 275 mm, with the heading above them and the footer below.
   - No words run into others or pass the margins, for any length of seed, count and page number. This
     goes by the widths of Helvetica, which Arial and Liberation Sans share. A viewer with none of those

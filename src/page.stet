@@ -41,8 +41,7 @@ pub fn write(span: Span, labels: Labels, row_at: fn(Int) -> Row, add: fn([u8]) f
   add("</svg>\n")
 }
 
-// Where a row's own heading starts. There's room before it for nine digits, and a tenth pushes it
-// on.
+// Where a row's heading starts. Nine digits fit before it, and a tenth pushes it to the right.
 pub fn heading_left(number: Int) -> F64 {
   left + if number < 1_000_000_000 { 80.0 } else { 90.0 }
 }
