@@ -102,6 +102,13 @@ test "--out saves what would have been printed" with scenarios {
   })
 }
 
+test "a file that can't be saved is named, and the exit code is 1" with scenarios {
+  with_tool(() => {
+    ran = run_command("sheet -s 7 -o missing/sheet.svg")
+    expect ran.exit_code == 1 and ran.stdout == "" and ran.stderr.contains("missing/sheet.svg")
+  })
+}
+
 test "a wrong command line exits with 2" with scenarios {
   arguments = each("", "sheet -n 0", "sheet -n 4294967296", "sheet --seed=-1", "sheet -g tricky")
   with_tool(() => {
@@ -489,6 +496,57 @@ test "mark writes the options as a footer does, however they were typed" with sc
   })
 }
 
+test "mark takes the smallest seed, and a quiz of one question" with scenarios {
+  with_tool(() => {
+    expect output_of("mark -s 0 -n 1 --answers a") == """
+      1 A wrong (medium, 100°): mirror image, the answer is B
+      Score: 0 of 1, 0 blank
+      Medium: 0 of 1
+      Fooled by a mirror image: 1 of 1
+      Fooled by a moved arm: 0 of 1
+      Marked as --seed 0 --questions 1. Check these against the foot of your sheet.
+
+      """
+  })
+}
+
+test "mark takes the largest seed, and answers in mixed case" with scenarios {
+  with_tool(() => {
+    expect output_of("mark -s 18446744073709551615 -n 4 -g easy --answers Ab,cD") == """
+      1 A wrong (easy, 60°): one arm moved, the answer is C
+      2 B wrong (easy, 60°): one arm moved, the answer is C
+      3 C right (easy, 40°)
+      4 D right (easy, 60°)
+      Score: 2 of 4, 0 blank
+      Easy: 2 of 4
+      Fooled by a mirror image: 0 of 4
+      Fooled by a moved arm: 2 of 4
+      Marked as --seed 18446744073709551615 --questions 4 --grade easy. Check these against the foot of your sheet.
+
+      """
+  })
+}
+
+test "with mirrors only, mark calls each wrong answer a mirror image" with scenarios {
+  with_tool(() => {
+    expect output_of("mark -s 7 --mirrors-only --answers ABCDA") == """
+      1 A wrong (easy, 60°): mirror image, the answer is C
+      2 B wrong (easy, 60°): mirror image, the answer is C
+      3 C right (medium, 100°)
+      4 D right (hard, 140°)
+      5 A wrong (hard, 160°): mirror image, the answer is D
+      Score: 2 of 5, 0 blank
+      Easy: 0 of 2
+      Medium: 1 of 1
+      Hard: 1 of 2
+      Fooled by a mirror image: 3 of 5
+      Fooled by a moved arm: 0 of 0
+      Marked as --seed 7 --questions 5 --mirrors-only. Check these against the foot of your sheet.
+
+      """
+  })
+}
+
 test "answers that can't be marked are refused" with scenarios {
   (options, message) = each(
     ("--answers CB-DB", "give the --seed that's at the foot of the sheet"),
@@ -687,6 +745,22 @@ test "with no wrong answers, mistakes says so on one page" with scenarios {
     page = read_page(output_of("mistakes -s 7 -n 2 {options}"))
     expect page.rows.is_empty() and page.labels[1].words == "You have no wrong answers."
     check_layout(page)
+  })
+}
+
+test "a page with no mistakes has just its title, one sentence and its footer" with scenarios {
+  with_tool(() => {
+    expect output_of("mistakes -s 7 -n 2 --answers C- --page 1") == """
+      <svg xmlns="http://www.w3.org/2000/svg" viewBox="0 0 840 140"
+        width="210mm" height="35mm" font-family="Helvetica, Arial, sans-serif"
+        stroke-linejoin="round" stroke-linecap="round">
+      <rect width="840" height="140" fill="white"/>
+      <text x="40" y="56" font-size="26" font-weight="700" fill="#1f2933" text-anchor="start">Turned or Mirrored: your mistakes</text>
+      <text x="40" y="80" font-size="13" font-weight="400" fill="#66727f" text-anchor="start">You have no wrong answers.</text>
+      <text x="40" y="110" font-size="11" font-weight="400" fill="#66727f" text-anchor="start">Page 1 of 1. For the questions, run: turned sheet --seed 7 --questions 2</text>
+      </svg>
+
+      """
   })
 }
 
