@@ -1,7 +1,5 @@
 // Reads the answers that someone typed.
-
-// A choice's position, from 0 for A to 3 for D.
-pub type Letter = Int where 0 <= it < 4
+import ./lineup { Letter }
 
 pub data StrayCharacter {}
 pub data WrongCount { given: Size, wanted: Size }

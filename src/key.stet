@@ -4,6 +4,7 @@ import markup
 import ./chain
 import ./dial
 import ./figure
+import ./lineup { Letter }
 import ./page
 import ./paging { Span }
 import ./question { Question, degrees_after, step_count }
@@ -26,7 +27,7 @@ pub fn write(quiz: Quiz, span: Span, add: fn([u8]) fails io.Error) {
 fn describe_decoys(question: Question) -> Text {
   var notes = List<Text>()
   for i, choice in question.lineup.choices {
-    if i != question.lineup.answer { notes.push("{quiz.letters[i]}: {choice.kind.description}") }
+    if i != question.lineup.answer { notes.push("{Letter(i).name()}: {choice.kind.description}") }
   }
 
   notes.join(", ")
@@ -44,7 +45,7 @@ fn column(stage: Int) -> Box {
 }
 
 fn draw_row(number: Int, question: Question) -> Html {
-  answer = "Answer {quiz.letters[question.lineup.answer]}"
+  answer = "Answer {question.lineup.answer.name()}"
   note_font = Font { size: 12, color: svg.faint_ink }
   grade = "{question.grade().title}, {question.degrees}°"
   left = page.heading_left(number)
@@ -84,7 +85,7 @@ fn caption(question: Question, step: Int) -> Text {
   if step == 0 {
     "Start"
   } else if step == step_count {
-    "{degrees} is {quiz.letters[question.lineup.answer]}"
+    "{degrees} is {question.lineup.answer.name()}"
   } else {
     degrees
   }

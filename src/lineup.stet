@@ -12,12 +12,17 @@ pub table Kind | description: Str {
 // Which kinds of decoy a question may have.
 pub type Decoys = mixed | mirrors_only
 
+// A choice's position, from 0 for A to 3 for D.
+pub type Letter = Int where 0 <= it < 4
+
+pub fn Letter.name(self) -> Str { "ABCD"[self..self + 1] }
+
 pub data Choice { kind: Kind, shape: Shape }
 
 pub type Lineup {
   pub readonly reference: Shape,
   pub readonly choices: List<Choice>,
-  pub readonly answer: Size,
+  pub readonly answer: Letter,
 }
   claim @choices.size == 4 and @answer < 4
   // Exactly one choice matches the reference, and it's the answer.
@@ -54,9 +59,7 @@ spec fn is_decoy(choice: Choice, reference: Shape) -> Bool {
 }
 
 // Returns none if the reference doesn't have three such decoys.
-pub fn pick(reference: Shape, decoys: Decoys, answer: Size, edit rng: Rng) -> Lineup? {
-  require answer < 4
-
+pub fn pick(reference: Shape, decoys: Decoys, answer: Letter, edit rng: Rng) -> Lineup? {
   claim if result is some(lineup) { lineup.reference == reference and lineup.answer == answer }
   claim if decoys == :mirrors_only and result is some(lineup) { lineup.has_only_mirrors() }
 

@@ -847,7 +847,7 @@ test "each mistake among mirrors only has a dashed line" with scenarios {
 
 test "with mirrors only, all four commands are about the same question" (
   seed: u64,
-  chosen: answers.Letter,
+  chosen: lineup.Letter,
   level: Grade?,
 ) with scenarios {
   set_time_limit(240s)

@@ -1,7 +1,6 @@
 // Marks a quiz's answers, and adds the marks up.
-import ./answers { Letter }
 import ./grade { Degrees, Grade }
-import ./lineup { Kind }
+import ./lineup { Kind, Letter }
 import ./question { Question }
 import ./quiz { Quiz }
 import ./shape { is_same_shape }

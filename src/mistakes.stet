@@ -1,11 +1,10 @@
 // Draws a row for each wrong answer, which shows how the choice differs from the reference.
 import io
 import markup
-import ./answers { Letter }
 import ./chain
 import ./comparison
 import ./figure { Paint }
-import ./lineup { Choice }
+import ./lineup { Choice, Letter }
 import ./marks { Mark }
 import ./page
 import ./paging { Span }
@@ -89,7 +88,7 @@ fn draw_row(number: Int, question: Question, chosen: Letter) -> Html {
 
   decoy = question.lineup.choices[chosen]
   compared = comparison.of(question.reference, decoy)
-  heading = "You chose {quiz.letters[chosen]}: {decoy.kind.description}"
+  heading = "You chose {chosen.name()}: {decoy.kind.description}"
   note_font = Font { size: 12, color: svg.faint_ink }
   grade = "{question.grade().title}, {question.degrees}°"
   left = page.heading_left(number)
@@ -120,7 +119,7 @@ fn draw_row(number: Int, question: Question, chosen: Letter) -> Html {
 data Panel { view: View, is_red: List<Bool>, body: Paint, caption: Text }
 
 fn panels(question: Question, chosen: Letter, compared: comparison.Comparison) -> List<Panel> {
-  (mine, right) = (quiz.letters[chosen], quiz.letters[question.lineup.answer])
+  (mine, right) = (chosen.name(), question.lineup.answer.name())
   (in_reference, in_decoy) = red_arms(question.reference.shape, question.lineup.choices[chosen])
   [
     Panel {

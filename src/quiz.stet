@@ -9,9 +9,6 @@ pub type Count = u32 where it >= 1, "has to be at least 1"
 // With no grade, the questions rise from easy to hard.
 pub data Quiz { seed: u64, count: Count, grade: Grade?, decoys: Decoys = :mixed }
 
-// The names of a question's choices.
-pub const letters: List<Text> = ["A", "B", "C", "D"]
-
 // Questions are numbered from 1.
 pub fn Quiz.question(self, number: Int) -> Question {
   claim result.grade() == @grade_of(number)

@@ -24,10 +24,10 @@ pub fn of(quiz: Quiz, marked: [Mark]) -> Text {
 
 fn verdict(mark: Mark) -> Text {
   attempt = mark.attempt else return "blank"
-  chosen = quiz.letters[attempt.chosen]
+  chosen = attempt.chosen.name()
   turn = "({mark.grade.name}, {attempt.degrees}°)"
   if attempt.is_right() { return "{chosen} right {turn}" }
-  answer = quiz.letters[attempt.answer]
+  answer = attempt.answer.name()
   "{chosen} wrong {turn}: {attempt.chosen_kind().description}, the answer is {answer}"
 }
 

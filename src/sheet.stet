@@ -3,6 +3,7 @@ import io
 import markup
 import ./figure
 import ./grade { Grade }
+import ./lineup { Letter }
 import ./page
 import ./paging { Span }
 import ./question { Question }
@@ -62,7 +63,7 @@ fn lay_out(grade: Grade, reference: Picture, choices: List<Picture>) -> Html {
   for i, choice in choices {
     box = column(i + 1)
     parts.push(figure.draw(choice, box, scale, outline_width, _ => figure.blue))
-    parts.push(bubble(box.center_x(), quiz.letters[i]))
+    parts.push(bubble(box.center_x(), Letter(i).name()))
   }
 
   Html.join(parts)
