@@ -16,7 +16,10 @@ const sides: List<Pose> = [25.0, 35.0, 45.0, 55.0, 65.0].flat_map(
   )
 )
 
-pub data Comparison { reference: View, decoy: View, is_from_another_side: Bool }
+// How the reference stands in a comparison. It's tipped over if another of its sides is on top.
+pub type Stance = as_on_the_sheet | from_another_side | tipped_over
+
+pub data Comparison { reference: View, decoy: View, stance: Stance }
 
 spec fn compares(reference: View, decoy: View, kind: Kind) -> Bool {
   is_fit_for_the_sheet(reference)
@@ -37,28 +40,30 @@ pub fn of(on_sheet: View, decoy: Choice) -> Comparison {
   claim compares(result.reference, result.decoy, decoy.kind)
 
   // The reference stands as on the sheet whenever both pictures are clear that way.
-  claim result.is_from_another_side == (clear_pair(on_sheet.shape, decoy, on_sheet.pose) is none)
-  claim if not result.is_from_another_side { identical(result.reference.pose, on_sheet.pose) }
+  claim (result.stance == :as_on_the_sheet)
+    == (clear_pair(on_sheet.shape, decoy, on_sheet.pose) is not none)
+  claim if result.stance == :as_on_the_sheet { identical(result.reference.pose, on_sheet.pose) }
 
   if clear_pair(on_sheet.shape, decoy, on_sheet.pose) is some((first, second)) {
-    return Comparison { reference: first, decoy: second, is_from_another_side: false }
+    return Comparison { reference: first, decoy: second, stance: :as_on_the_sheet }
   }
 
   // The nearest side is the easiest to recognize.
   for side in sides.sorted_by(side => on_sheet.pose.degrees_to(side)) {
     if on_sheet.pose.tilt_to(side) < least_tilt { continue }
     (first, second) = clear_pair(on_sheet.shape, decoy, side) else continue
-    return Comparison { reference: first, decoy: second, is_from_another_side: true }
+    stance: Stance = if tips_over(on_sheet, side) { :tipped_over } else { :from_another_side }
+    return Comparison { reference: first, decoy: second, stance }
   }
 
   panic("a test finds such a side for every chain and each of its decoys")
 }
 
-// Whether the side that's on top on the sheet no longer is. A symmetric shape looks the same in
-// several poses, and isn't tipped over if any of them keeps that side on top.
-pub fn Comparison.is_tipped_over(self, on_sheet: View) -> Bool {
+// Whether this pose has another side on top than the sheet has. A symmetric shape looks the same in
+// several poses, and isn't tipped over if any of them keeps the sheet's side on top.
+fn tips_over(on_sheet: View, pose: Pose) -> Bool {
   on_sheet.shape.symmetries()
-    .all(symmetry => @reference.pose.after(symmetry).top_side() != on_sheet.pose.top_side())
+    .all(symmetry => pose.after(symmetry).top_side() != on_sheet.pose.top_side())
 }
 
 // A moved arm leaves the other cubes in their cells, so the same pose draws them just as before.

@@ -28,7 +28,7 @@ test "a mirror image is reflected left to right, and a moved arm is all that dif
   for decoy in asked.lineup.choices.filter(choice => choice.kind != :same) {
     compared = of(asked.reference, decoy)
     expect_a_plain_difference(compared, decoy.kind)
-    if compared.is_from_another_side {
+    if compared.stance != :as_on_the_sheet {
       expect decoy.kind == :moved
       expect view.of(decoy.shape, asked.reference.pose)?.is_clear() != true
       expect asked.reference.pose.tilt_to(compared.reference.pose) >= 25.0

@@ -2,7 +2,7 @@
 import io
 import markup
 import ./chain
-import ./comparison
+import ./comparison { Comparison, Stance }
 import ./figure { Paint }
 import ./lineup { Choice, Letter }
 import ./marks { Mark }
@@ -97,13 +97,7 @@ fn draw_row(number: Int, question: Question, chosen: Letter) -> Html {
     svg.text(page.right, 18.0, Font { ..note_font, anchor: :end }, grade),
     draw_panels(panels(question, chosen, compared)),
   ]
-  if compared.is_from_another_side {
-    note = if compared.is_tipped_over(question.reference) {
-      "The first two are tipped over, to keep them clear."
-    } else {
-      "The first two are seen from another side, to keep them clear."
-    }
-
+  if note_on(compared.stance) is some(note) {
     parts.push(svg.text(left + 236.0, 18.0, note_font, note))
   }
 
@@ -115,10 +109,16 @@ fn draw_row(number: Int, question: Question, chosen: Letter) -> Html {
   Html.join(parts)
 }
 
+table note_on(stance: Stance) -> Str? {
+  :as_on_the_sheet   => none
+  :from_another_side => "The first two are seen from another side, to keep them clear."
+  :tipped_over       => "The first two are tipped over, to keep them clear."
+}
+
 // `is_red` has an item for each cube of the view's shape.
 data Panel { view: View, is_red: List<Bool>, body: Paint, caption: Text }
 
-fn panels(question: Question, chosen: Letter, compared: comparison.Comparison) -> List<Panel> {
+fn panels(question: Question, chosen: Letter, compared: Comparison) -> List<Panel> {
   (mine, right) = (chosen.name(), question.lineup.answer.name())
   (in_reference, in_decoy) = red_arms(question.reference.shape, question.lineup.choices[chosen])
   [
