@@ -7,9 +7,10 @@ import ./figure
 import ./lineup { Letter }
 import ./page
 import ./paging { Span }
-import ./question { Question, degrees_after, step_count }
+import ./question { Question }
 import ./quiz { Quiz }
 import ./svg { Box, Font }
+import ./turning { degrees_after, step_count }
 
 pub fn write(quiz: Quiz, span: Span, add: fn([u8]) fails io.Error) {
   labels = page.Labels {
