@@ -4,7 +4,7 @@ import ./chain
 import ./grade { Degrees, Grade }
 import ./lineup { Decoys, Lineup }
 import ./space { Vector }
-import ./turning { are_on_the_way, goes_into_the_page, is_seen_from_another_side, is_turned }
+import ./turning { are_on_the_way, has_turn_in_depth, is_turned, is_turned_in_depth }
 import ./view { View, is_fit_for_the_sheet }
 import ./view_search
 
@@ -28,12 +28,12 @@ pub type Question {
   claim is_turned(@choices[@lineup.answer], @reference.pose, @axis, F64(@degrees))
   claim are_on_the_way(@between, @reference.shape, @reference.pose, @axis, @degrees)
   // Turning the paper doesn't make the reference look like the answer.
-  claim is_seen_from_another_side(@choices[@lineup.answer], @reference.pose)
+  claim is_turned_in_depth(@choices[@lineup.answer], @reference.pose)
   // Nor does it make one mirrored decoy look like another.
   claim every j in 0..4 {
     every i in 0..j {
       if @lineup.choices[i].kind == :mirrored and @lineup.choices[j].kind == :mirrored {
-        is_seen_from_another_side(@choices[j], @choices[i].pose)
+        is_turned_in_depth(@choices[j], @choices[i].pose)
       }
     }
   }
@@ -67,25 +67,21 @@ pub fn make(wanted: Grade, decoys: Decoys, edit rng: Rng) -> Question {
   }
 }
 
-// Every choice is turned just as far and has to pass the same tests, so that its angle doesn't
-// give the answer away.
+// Returns none if the search finds no views of these shapes that keep a question's rules.
 fn arrange(shapes: Lineup, decoys: Decoys, degrees: Degrees, edit rng: Rng) -> Question? {
   proved require chain.is_chain(shapes.reference)
 
   claim if result is some(question) { question.degrees == degrees and question.lineup == shapes }
 
-  reference = try view_search.upright_view(shapes.reference, edit rng)
+  reference = try view_search.for_reference(shapes.reference, edit rng)
   wanted = shapes.choices.map(choice => choice.shape)
-  turned = try match decoys {
-    :mixed => view_search.turned_views(wanted, reference.pose, degrees, edit rng)
-    :mirrors_only => view_search.dealt_from_six(wanted, reference, degrees, edit rng)
-  }
+  found = try view_search.for_choices(wanted, decoys, reference, degrees, edit rng)
 
   // Only the answer could be matched to the reference by turning the paper.
-  if not goes_into_the_page(turned[shapes.answer].view, reference.pose) { return none }
+  if not has_turn_in_depth(found[shapes.answer].view, reference.pose) { return none }
 
-  axis = turned[shapes.answer].axis
+  axis = found[shapes.answer].axis
   between = try turning.views_on_the_way(shapes.reference, reference.pose, axis, degrees)
-  choices = turned.map(choice => choice.view)
+  choices = found.map(choice => choice.view)
   Question { lineup: shapes, reference, choices, degrees, axis, between }
 }

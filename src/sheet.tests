@@ -53,7 +53,7 @@ test "two mirror images of a symmetric shape don't look alike, as they would on 
 }
 
 // The limit is 25 degrees, less what the SVG's rounding can take off it.
-fn expect_a_turn_into_the_page(row: Row) {
+fn expect_a_turn_in_depth(row: Row) {
   reference = read_chain(row.figures[0])
   [tilt] = row.figures[1..].filter_map(figure => reference.tilt_to(read_chain(figure)))
     else panic("one choice is the reference")
@@ -62,7 +62,7 @@ fn expect_a_turn_into_the_page(row: Row) {
 
 test "turning the paper doesn't solve a symmetric shape, as it would on the last two sheets" {
   (seed, number) = each((1063, 1), (6396, 3), (4477, 4), (13726, 3), (4153, 4))
-  expect_a_turn_into_the_page(sheet_for(u64(seed), 5).rows[number - 1])
+  expect_a_turn_in_depth(sheet_for(u64(seed), 5).rows[number - 1])
 }
 
 test "turning the paper doesn't make one mirror image into the other, as it would on the last sheet" {

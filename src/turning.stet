@@ -9,10 +9,11 @@ import ./view { View }
 pub const step_count = 4
 
 // However the paper is turned, at least this many degrees of a turn are left to do in the head.
-const least_tilt = 25.0
+const least_turn_in_depth = 25.0
 
-// This covers every pose that gives the same picture, since a symmetric shape has more than one.
-pub spec fn is_seen_from_another_side(seen: View, start: Pose) -> Bool {
+// A turn in depth is what's left of a turn for someone who may turn the paper first. This covers
+// every pose that gives the same picture, since a symmetric shape has more than one.
+pub spec fn is_turned_in_depth(seen: View, start: Pose) -> Bool {
   every rotation: Rotation {
     if seen.shape.turns_into(seen.shape, rotation) {
       start.tilt_to(seen.pose.after(rotation)) >= 25.0
@@ -38,10 +39,11 @@ pub spec fn are_on_the_way(
 
 // Whether turning the paper leaves enough of the turn from `start`, whichever way around a
 // symmetric shape is compared.
-pub fn goes_into_the_page(seen: View, start: Pose) -> Bool {
-  claim result == is_seen_from_another_side(seen, start)
+pub fn has_turn_in_depth(seen: View, start: Pose) -> Bool {
+  claim result == is_turned_in_depth(seen, start)
 
-  seen.shape.symmetries().all(symmetry => start.tilt_to(seen.pose.after(symmetry)) >= least_tilt)
+  seen.shape.symmetries()
+    .all(symmetry => start.tilt_to(seen.pose.after(symmetry)) >= least_turn_in_depth)
 }
 
 pub fn degrees_after(step: Int, whole_turn: Degrees) -> F64 {

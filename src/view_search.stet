@@ -3,9 +3,10 @@
 import random { Rng }
 import ./grade { Degrees }
 import ./grid
+import ./lineup { Decoys }
 import ./shape { Shape }
 import ./space { Pose, Turn, Vector }
-import ./turning { goes_into_the_page, is_seen_from_another_side, is_turned, views_on_the_way }
+import ./turning { has_turn_in_depth, is_turned, is_turned_in_depth, views_on_the_way }
 import ./view { View, is_fit_for_the_sheet }
 
 // A few shapes are hard to see clearly after a given turn. After this many tries, another is grown.
@@ -14,10 +15,11 @@ const tries_for_each_view = 200
 // Choices are at least this many degrees apart, so that two mirror images don't look alike.
 const least_spread = 30.0
 
-// A view of a shape after a turn from the reference's pose, and the axis of that turn.
-pub data Turned { axis: Vector, view: View }
+// A view of a choice after a turn from the reference's pose, and the axis of that turn.
+pub data ChoiceView { axis: Vector, view: View }
 
-pub fn upright_view(shape: Shape, edit rng: Rng) -> View? {
+// The reference is upright, and seen from a little above.
+pub fn for_reference(shape: Shape, edit rng: Rng) -> View? {
   claim if result is some(seen) { seen.shape == shape and is_fit_for_the_sheet(seen) }
 
   for _ in 0..tries_for_each_view {
@@ -28,58 +30,74 @@ pub fn upright_view(shape: Shape, edit rng: Rng) -> View? {
   none
 }
 
-// Whether these are clear views of those shapes, all turned as far, and those of one shape are from
-// different sides.
-spec fn are_views_of(turned: [Turned], shapes: [Shape], start: Pose, degrees: Degrees) -> Bool {
-  turned.size == shapes.size
-    and (every i, one in turned { one.view.shape == shapes[i] })
-    and (every one in turned {
+// Whether these are clear views of those shapes, all turned as far, and those of one shape are
+// turned in depth from each other.
+spec fn are_views_of(found: [ChoiceView], shapes: [Shape], start: Pose, degrees: Degrees) -> Bool {
+  found.size == shapes.size
+    and (every i, one in found { one.view.shape == shapes[i] })
+    and (every one in found {
       is_fit_for_the_sheet(one.view) and is_turned(one.view, start, one.axis, F64(degrees))
     })
-    and every j in 0..turned.size {
+    and every j in 0..found.size {
       every i in 0..j {
-        if shapes[i] == shapes[j] {
-          is_seen_from_another_side(turned[j].view, turned[i].view.pose)
-        }
+        if shapes[i] == shapes[j] { is_turned_in_depth(found[j].view, found[i].view.pose) }
       }
     }
 }
 
-pub fn turned_views(
+// Every choice is turned just as far and has to pass the same tests, so that its angle doesn't
+// give the answer away.
+pub fn for_choices(
+  shapes: [Shape],
+  decoys: Decoys,
+  reference: View,
+  degrees: Degrees,
+  edit rng: Rng,
+) -> List<ChoiceView>? {
+  claim if result is some(found) { are_views_of(found, shapes, reference.pose, degrees) }
+
+  match decoys {
+    :mixed => one_for_each(shapes, reference.pose, degrees, edit rng)
+    :mirrors_only => for_mirrors_only(shapes, reference, degrees, edit rng)
+  }
+}
+
+// Finds the views in order, each far enough from those before it.
+fn one_for_each(
   shapes: [Shape],
   start: Pose,
   degrees: Degrees,
   edit rng: Rng,
-) -> List<Turned>? {
-  claim if result is some(turned) { are_views_of(turned, shapes, start, degrees) }
+) -> List<ChoiceView>? {
+  claim if result is some(found) { are_views_of(found, shapes, start, degrees) }
 
-  var turned = List<Turned>()
+  var found = List<ChoiceView>()
   for shape in shapes {
-    turned.push(try turned_view(shape, start, degrees, turned, edit rng))
+    found.push(try for_next_choice(shape, start, degrees, found, edit rng))
   }
 
-  turned
+  found
 }
 
-// Three mirror images have to be seen from different sides, which pushes them toward slanting
-// views. A lone answer would stand out as the most evenly seen. So it's found as one of three too,
-// and the other two are left over.
-pub fn dealt_from_six(
+// Three mirror images have to be turned in depth from each other, which pushes them toward
+// slanting views. A lone answer would stand out as the most evenly seen. So it's found as one of
+// three too, and the other two are left over.
+fn for_mirrors_only(
   shapes: [Shape],
   reference: View,
   degrees: Degrees,
   edit rng: Rng,
-) -> List<Turned>? {
+) -> List<ChoiceView>? {
   claim if result is some(dealt) { are_views_of(dealt, shapes, reference.pose, degrees) }
 
   // Views that are found later have less room, so neither a shape nor a letter may come first.
   var six = List.filled(3, reference.shape) + List.filled(3, reference.shape.mirrored())
   rng.shuffle(edit six)
-  var found = try turned_views(six, reference.pose, degrees, edit rng)
+  var found = try one_for_each(six, reference.pose, degrees, edit rng)
   rng.shuffle(edit found)
 
   // A view looks like itself, so none is dealt twice.
-  var dealt = List<Turned>()
+  var dealt = List<ChoiceView>()
   for at, shape in shapes {
     invariant are_views_of(dealt, shapes[..at], reference.pose, degrees)
 
@@ -94,21 +112,21 @@ pub fn dealt_from_six(
   dealt
 }
 
-fn turned_view(
+fn for_next_choice(
   shape: Shape,
   start: Pose,
   degrees: Degrees,
-  others: [Turned],
+  others: [ChoiceView],
   edit rng: Rng,
-) -> Turned? {
-  claim if result is some(turned) {
-    turned.view.shape == shape and is_fit_for_the_sheet(turned.view)
+) -> ChoiceView? {
+  claim if result is some(found) {
+    found.view.shape == shape and is_fit_for_the_sheet(found.view)
   }
 
-  claim if result is some(turned) { is_turned(turned.view, start, turned.axis, F64(degrees)) }
-  claim if result is some(turned) {
+  claim if result is some(found) { is_turned(found.view, start, found.axis, F64(degrees)) }
+  claim if result is some(found) {
     every other in others {
-      if other.view.shape == shape { is_seen_from_another_side(turned.view, other.view.pose) }
+      if other.view.shape == shape { is_turned_in_depth(found.view, other.view.pose) }
     }
   }
 
@@ -122,7 +140,7 @@ fn turned_view(
         and not has_shortcut(shape, start, end)
         and not others.any(other => looks_alike(other.view, seen))
         and views_on_the_way(shape, start, axis, degrees) is not none {
-      return Turned { axis, view: seen }
+      return ChoiceView { axis, view: seen }
     }
   }
 
@@ -150,11 +168,11 @@ fn has_shortcut(shape: Shape, start: Pose, end: Pose) -> Bool {
 // Two poses that are far apart can still give nearly the same picture, if the paper is turned or
 // the shape is symmetric.
 fn looks_alike(a: View, b: View) -> Bool {
-  claim if a.shape == b.shape and not result { is_seen_from_another_side(b, a.pose) }
+  claim if a.shape == b.shape and not result { is_turned_in_depth(b, a.pose) }
 
   if a.shape != b.shape { return false }
 
-  not goes_into_the_page(b, a.pose)
+  not has_turn_in_depth(b, a.pose)
     or a.shape.symmetries()
       .any(symmetry => a.pose.degrees_to(b.pose.after(symmetry)) < least_spread)
 }

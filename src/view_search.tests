@@ -15,9 +15,9 @@ test "no smaller turn takes a symmetric shape to its answer" {
   // From some sides, no such turn shows enough of every cube in all its stages.
   for yaw in 30..390 by 20 {
     start = space.upright(F64(yaw), 20.0)
-    turned = turned_view(shape, start, 140, [], edit rng) else continue
+    found = for_next_choice(shape, start, 140, [], edit rng) else continue
     for symmetry in shape.symmetries() {
-      expect start.degrees_to(turned.view.pose.after(symmetry)) > 139.999
+      expect start.degrees_to(found.view.pose.after(symmetry)) > 139.999
     }
 
     return
