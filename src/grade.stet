@@ -14,6 +14,9 @@ pub table of_turn(degrees: Degrees) -> Grade {
   else     => :hard
 }
 
+// The grade with the size of the turn, as in "Easy, 40°".
+pub fn describe_turn(degrees: Degrees) -> Text { "{of_turn(degrees).title}, {degrees}°" }
+
 // A larger turn is never graded as easier.
 pub proof fn grades_rise_with_the_turn(smaller: Degrees, larger: Degrees) {
   claim if smaller <= larger { Int(of_turn(smaller)) <= Int(of_turn(larger)) }

@@ -4,8 +4,9 @@ import markup
 import ./chain
 import ./dial
 import ./figure
+import ./grade
 import ./lineup { Letter }
-import ./page
+import ./page { Part }
 import ./paging { Span }
 import ./question { Question }
 import ./quiz { Quiz }
@@ -21,7 +22,7 @@ pub fn write(quiz: Quiz, span: Span, add: fn([u8]) fails io.Error) {
 
   page.write(span, labels, at => {
     number = at + 1
-    page.Row { number, contents: draw_row(number, quiz.question(number)) }
+    page.Row { number, parts: draw_row(quiz.question(number)) }
   }, add)
 }
 
@@ -34,6 +35,10 @@ fn describe_decoys(question: Question) -> Text {
   notes.join(", ")
 }
 
+// Room for "Answer D".
+const heading_width = 90.0
+
+const dial_center = page.left + 34.0
 const dial_width = 80.0
 const column_width = 136.0
 
@@ -45,18 +50,14 @@ fn column(stage: Int) -> Box {
   Box { left: left + 8.0, top: 32.0, width: 120.0, height: 130.0 }
 }
 
-fn draw_row(number: Int, question: Question) -> Html {
-  answer = "Answer {question.lineup.answer.name()}"
-  note_font = Font { size: 12, color: svg.faint_ink }
-  grade = "{question.grade().title}, {question.degrees}°"
-  left = page.heading_left(number)
-  Html.join([
-    svg.text(left, 19.0, Font { size: 15, weight: 700 }, answer),
-    svg.text(left + 90.0, 18.0, note_font, describe_decoys(question)),
-    svg.text(page.right, 18.0, Font { ..note_font, anchor: :end }, grade),
-    dial.draw(question.axis, page.left + 34.0, column(0).center_y()),
-    draw_stages(question),
-  ])
+fn draw_row(question: Question) -> List<Part> {
+  [
+    :heading("Answer {question.lineup.answer.name()}"),
+    :note(describe_decoys(question), heading_width),
+    :grade(grade.describe_turn(question.degrees)),
+    :drawing(dial.draw(question.axis, dial_center, column(0).center_y())),
+    :drawing(draw_stages(question)),
+  ]
 }
 
 fn draw_stages(question: Question) -> Html {

@@ -4,9 +4,10 @@ import markup
 import ./chain
 import ./comparison { Comparison, Stance }
 import ./figure { Paint }
+import ./grade
 import ./lineup { Choice, Letter }
 import ./marks { Mark }
-import ./page
+import ./page { Part }
 import ./paging { Span }
 import ./question { Question }
 import ./quiz { Quiz }
@@ -59,9 +60,12 @@ pub fn write(quiz: Quiz, found: [Mistake], span: Span, add: fn([u8]) fails io.Er
 
   page.write(span, labels, at => {
     Mistake { number, chosen } = found[at]
-    page.Row { number, contents: draw_row(number, quiz.question(number), chosen) }
+    page.Row { number, parts: draw_row(quiz.question(number), chosen) }
   }, add)
 }
+
+// Room for "You chose D: one arm moved".
+const heading_width = 236.0
 
 const column_width = 190.0
 const outline_width = 1.0
@@ -79,7 +83,7 @@ spec fn shows_the_mistake(shown: [Panel], question: Question, chosen: Letter) ->
     and every panel in shown { is_fit_for_the_sheet(panel.view) }
 }
 
-fn draw_row(number: Int, question: Question, chosen: Letter) -> Html {
+fn draw_row(question: Question, chosen: Letter) -> List<Part> {
   claim before draw_panels(shown) { shows_the_mistake(shown, question, chosen) }
   claim before draw_panels(shown) {
     pair = comparison.of(question.reference, question.lineup.choices[chosen])
@@ -88,25 +92,20 @@ fn draw_row(number: Int, question: Question, chosen: Letter) -> Html {
 
   decoy = question.lineup.choices[chosen]
   compared = comparison.of(question.reference, decoy)
-  heading = "You chose {chosen.name()}: {decoy.kind.description}"
-  note_font = Font { size: 12, color: svg.faint_ink }
-  grade = "{question.grade().title}, {question.degrees}°"
-  left = page.heading_left(number)
-  var parts: List<Html> = [
-    svg.text(left, 19.0, Font { size: 15, weight: 700 }, heading),
-    svg.text(page.right, 18.0, Font { ..note_font, anchor: :end }, grade),
-    draw_panels(panels(question, chosen, compared)),
+  var parts: List<Part> = [
+    :heading("You chose {chosen.name()}: {decoy.kind.description}"),
+    :grade(grade.describe_turn(question.degrees)),
+    :drawing(draw_panels(panels(question, chosen, compared))),
   ]
-  if note_on(compared.stance) is some(note) {
-    parts.push(svg.text(left + 236.0, 18.0, note_font, note))
-  }
+  if note_on(compared.stance) is some(note) { parts.push(:note(note, heading_width)) }
+  if decoy.kind == :mirrored { parts.push(:drawing(draw_mirror())) }
+  parts
+}
 
-  if decoy.kind == :mirrored {
-    mirror = page.left + column_width
-    parts.push(svg.dashed_line([svg.point(mirror, 26.0), svg.point(mirror, 162.0)]))
-  }
-
-  Html.join(parts)
+// It stands between the first two pictures, and is as tall as their boxes.
+fn draw_mirror() -> Html {
+  (x, box) = (page.left + column_width, column(0))
+  svg.dashed_line([svg.point(x, box.top), svg.point(x, box.top + box.height)])
 }
 
 table note_on(stance: Stance) -> Str? {

@@ -6,7 +6,6 @@ import ./printout { Figure, Page, Row, read_page }
 import ./proofreader { proofread }
 import ./sheet
 import ./space
-import ./grade
 
 fn page_of(draw: fn(fn([u8]) fails io.Error) fails io.Error) -> Page {
   var drawn = List<u8>()

@@ -7,7 +7,7 @@ import ./quiz { Quiz }
 fn printed_footer(span: Span, footer: Text) -> Label {
   var drawn = List<u8>()
   labels = Labels { title: "Title", instructions: "Instructions", footer }
-  write(span, labels, at => Row { number: at + 1, contents: "" }, bytes => drawn.extend(bytes))
+  write(span, labels, at => Row { number: at + 1, parts: [] }, bytes => drawn.extend(bytes))
   printed = read_page(drawn.utf8() else panic("SVG is text"))
   proofread(printed)
   printed.labels[2]

@@ -2,9 +2,8 @@
 import io
 import markup
 import ./figure
-import ./grade { Grade }
 import ./lineup { Letter }
-import ./page
+import ./page { Part }
 import ./paging { Span }
 import ./question { Question }
 import ./quiz { Quiz }
@@ -24,7 +23,7 @@ pub fn write(quiz: Quiz, span: Span, add: fn([u8]) fails io.Error) {
 
   page.write(span, labels, at => {
     number = at + 1
-    page.Row { number, contents: draw_row(quiz.question(number)) }
+    page.Row { number, parts: draw_row(quiz.question(number)) }
   }, add)
 }
 
@@ -36,9 +35,9 @@ fn column(index: Int) -> Box {
   Box { left: page.left + column_width * F64(index) + 8.0, top: 26.0, width: 136.0, height: 136.0 }
 }
 
-fn draw_row(question: Question) -> Html {
+fn draw_row(question: Question) -> List<Part> {
   choices = question.choices.map(choice => choice.picture())
-  lay_out(question.grade(), question.reference.picture(), choices)
+  [:grade(question.grade().title), :drawing(lay_out(question.reference.picture(), choices))]
 }
 
 // A row is drawn from the grade and the five pictures alone. Nothing in it can depend on which
@@ -51,12 +50,10 @@ pub proof fn a_row_keeps_the_answer_secret(a: Question, b: Question) {
   claim identical(draw_row(a), draw_row(b))
 }
 
-fn lay_out(grade: Grade, reference: Picture, choices: List<Picture>) -> Html {
+fn lay_out(reference: Picture, choices: List<Picture>) -> Html {
   scale = figure.shared_scale(choices + [reference], column(0))
-  grade_font = Font { size: 12, color: svg.faint_ink, anchor: :end }
   divider = page.left + column_width
   var parts: List<Html> = [
-    svg.text(page.right, 18.0, grade_font, grade.title),
     figure.draw(reference, column(0), scale, outline_width, _ => figure.amber),
     svg.line([svg.point(divider, 26.0), svg.point(divider, 182.0)], svg.rule_color, 1.0),
   ]

@@ -1,4 +1,5 @@
 import ./examinee { read_chain, read_scale }
+import ./grade { Grade }
 import ./inspector { expect_a_clear_view }
 import ./printout { Page, Row, read_page }
 
