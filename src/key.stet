@@ -1,7 +1,5 @@
 // The key, which shows each reference turning in stages to meet its answer.
 import io
-import markup
-import ./chain
 import ./dial
 import ./figure
 import ./grade
@@ -10,7 +8,8 @@ import ./page { Part }
 import ./paging { Span }
 import ./question { Question }
 import ./quiz { Quiz }
-import ./svg { Box, Font }
+import ./strip { Panel }
+import ./svg { Box }
 import ./turning { degrees_after, step_count }
 
 pub fn write(quiz: Quiz, span: Span, add: fn([u8]) fails io.Error) {
@@ -56,30 +55,19 @@ fn draw_row(question: Question) -> List<Part> {
     :note(describe_decoys(question), heading_width),
     :grade(grade.describe_turn(question.degrees)),
     :drawing(dial.draw(question.axis, dial_center, column(0).center_y())),
-    :drawing(draw_stages(question)),
+    :drawing(strip.draw(panels(question), outline_width, column)),
   ]
 }
 
-fn draw_stages(question: Question) -> Html {
-  stages = question.stages().map(stage => stage.picture())
-  scale = figure.shared_scale(stages, column(0))
-  bend = chain.first_bend(question.reference.shape)
-  var parts = List<Html>()
-  for step, stage in stages {
-    box = column(step)
+fn panels(question: Question) -> List<Panel> {
+  is_red = strip.arm_to_follow(question.reference.shape)
+  var shown = List<Panel>()
+  for step, stage in take question.stages() {
     body = if step == step_count { figure.blue } else { figure.amber }
-    parts.push(figure.draw(stage, box, scale, outline_width, cube => if cube < bend {
-      figure.red
-    } else {
-      body
-    }))
-
-    parts.push(
-      svg.text(box.center_x(), 180.0, Font { size: 12, anchor: :middle }, caption(question, step))
-    )
+    shown.push(Panel { view: stage, is_red, body, caption: caption(question, step) })
   }
 
-  Html.join(parts)
+  shown
 }
 
 fn caption(question: Question, step: Int) -> Text {

@@ -1,9 +1,8 @@
 // Draws a row for each wrong answer, which shows how the choice differs from the reference.
 import io
 import markup
-import ./chain
 import ./comparison { Comparison, Stance }
-import ./figure { Paint }
+import ./figure
 import ./grade
 import ./lineup { Choice, Letter }
 import ./marks { Mark }
@@ -12,8 +11,9 @@ import ./paging { Span }
 import ./question { Question }
 import ./quiz { Quiz }
 import ./shape { Shape }
-import ./svg { Box, Font }
-import ./view { View, is_fit_for_the_sheet }
+import ./strip { Panel }
+import ./svg { Box }
+import ./view { is_fit_for_the_sheet }
 
 pub data Mistake { number: Int, chosen: Letter }
 
@@ -84,8 +84,8 @@ spec fn shows_the_mistake(shown: [Panel], question: Question, chosen: Letter) ->
 }
 
 fn draw_row(question: Question, chosen: Letter) -> List<Part> {
-  claim before draw_panels(shown) { shows_the_mistake(shown, question, chosen) }
-  claim before draw_panels(shown) {
+  claim before strip.draw(shown, _, _) { shows_the_mistake(shown, question, chosen) }
+  claim before strip.draw(shown, _, _) {
     pair = comparison.of(question.reference, question.lineup.choices[chosen])
     identical(shown[0].view, pair.reference) and identical(shown[1].view, pair.decoy)
   }
@@ -95,7 +95,7 @@ fn draw_row(question: Question, chosen: Letter) -> List<Part> {
   var parts: List<Part> = [
     :heading("You chose {chosen.name()}: {decoy.kind.description}"),
     :grade(grade.describe_turn(question.degrees)),
-    :drawing(draw_panels(panels(question, chosen, compared))),
+    :drawing(strip.draw(panels(question, chosen, compared), outline_width, column)),
   ]
   if note_on(compared.stance) is some(note) { parts.push(:note(note, heading_width)) }
   if decoy.kind == :mirrored { parts.push(:drawing(draw_mirror())) }
@@ -113,9 +113,6 @@ table note_on(stance: Stance) -> Str? {
   :from_another_side => "The first two are seen from another side, to keep them clear."
   :tipped_over       => "The first two are tipped over, to keep them clear."
 }
-
-// `is_red` has an item for each cube of the view's shape.
-data Panel { view: View, is_red: List<Bool>, body: Paint, caption: Text }
 
 fn panels(question: Question, chosen: Letter, compared: Comparison) -> List<Panel> {
   (mine, right) = (chosen.name(), question.lineup.answer.name())
@@ -151,8 +148,7 @@ fn panels(question: Question, chosen: Letter, compared: Comparison) -> List<Pane
 // Which cubes are red in the reference, and which in the decoy.
 fn red_arms(reference: Shape, decoy: Choice) -> (List<Bool>, List<Bool>) {
   if decoy.kind == :mirrored {
-    bend = chain.first_bend(reference)
-    as_in_the_key = List.filled_by(reference.cubes.size, cube => cube < bend)
+    as_in_the_key = strip.arm_to_follow(reference)
     return (as_in_the_key, as_in_the_key)
   }
 
@@ -161,22 +157,4 @@ fn red_arms(reference: Shape, decoy: Choice) -> (List<Bool>, List<Bool>) {
     reference.cubes.map(cell => not decoy.shape.cubes.has(cell)),
     decoy.shape.cubes.map(cell => not reference.cubes.has(cell)),
   )
-}
-
-fn draw_panels(shown: [Panel]) -> Html {
-  pictures = shown.map(panel => panel.view.picture())
-  scale = figure.shared_scale(pictures, column(0))
-  var parts = List<Html>()
-  for i, panel in shown {
-    box = column(i)
-    parts.push(figure.draw(pictures[i], box, scale, outline_width, cube => if panel.is_red[cube] {
-      figure.red
-    } else {
-      panel.body
-    }))
-
-    parts.push(svg.text(box.center_x(), 180.0, Font { size: 12, anchor: :middle }, panel.caption))
-  }
-
-  Html.join(parts)
 }
