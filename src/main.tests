@@ -1,7 +1,7 @@
 // These tests run the real main on a simulated machine.
 import server/scenarios { CommandResult, read_file, run_command }
 import ./examinee { read_chain }
-import ./printout { Page, Row, read_page }
+import ./printout { Page, Row }
 import ./proofreader { proofread }
 
 fn with_tool(scene: fn()) { scenarios.run(main, autostart: false, scene) }
@@ -10,6 +10,14 @@ fn output_of(arguments: Str) -> Text {
   ran = run_command(arguments)
   expect ran.exit_code == 0 and ran.stderr == ""
   ran.stdout
+}
+
+// Each of these two runs a command that draws a page, and proofreads that.
+fn printed_page(arguments: Str) -> Page { proofread(output_of(arguments)) }
+
+fn saved_page(arguments: Str) -> Page {
+  expect output_of("{arguments} -o page.svg") == ""
+  proofread(read_file("page.svg") else panic("it was saved"))
 }
 
 test "a sheet has five questions that rise from easy to hard" with scenarios {
@@ -56,7 +64,7 @@ test "a seed keeps its answers from one build to the next" with scenarios {
     ("-s 7 --mirrors-only", "60° is C, 60° is C, 100° is C, 80° is B, 160° is D, 140° is A"),
   )
   with_tool(() => {
-    rows = read_page(output_of("key {options} -n 6")).rows
+    rows = printed_page("key {options} -n 6").rows
     expect rows.map(row => row.caption(row.figures[4])).join(", ") == expected
   })
 }
@@ -64,7 +72,7 @@ test "a seed keeps its answers from one build to the next" with scenarios {
 test "seed 1's medium sheet has none of the shapes on its hard one" with scenarios {
   with_tool(() => {
     [medium, hard] = ["medium", "hard"].map(grade => {
-      read_page(output_of("sheet -s 1 -g {grade}")).rows.map(row => read_chain(row.figures[0]))
+      printed_page("sheet -s 1 -g {grade}").rows.map(row => read_chain(row.figures[0]))
     }) else panic("there are two")
 
     for shape in medium { expect hard.all(other => shape.turn_to(other) is none) }
@@ -74,18 +82,13 @@ test "seed 1's medium sheet has none of the shapes on its hard one" with scenari
 test "with a grade, a longer quiz begins with a shorter one's questions" with scenarios {
   options = "-s 3 -g {each(Grade.all).name}"
   with_tool(() => {
-    longer = read_page(output_of("sheet -n 6 {options}")).rows
-    expect longer[..2] == read_page(output_of("sheet -n 2 {options}")).rows
+    longer = printed_page("sheet -n 6 {options}").rows
+    expect longer[..2] == printed_page("sheet -n 2 {options}").rows
   })
 }
 
 test "a long key of one grade is saved whole" with scenarios {
-  with_tool(() => {
-    expect output_of("key -s 1 -n 20 -g hard -o long.svg") == ""
-    page = read_page(read_file("long.svg") else panic("it was saved"))
-    expect page.rows.size == 20
-    check_layout(page)
-  })
+  with_tool(() => { expect saved_page("key -s 1 -n 20 -g hard").rows.size == 20 })
 }
 
 test "a key needs the sheet's seed" with scenarios {
@@ -157,45 +160,9 @@ fn check_turn(asked: Row, answered: Row, measured: F64) -> Int {
   degrees
 }
 
-// Most printers leave this much of the paper blank. It's 5 mm.
-const margin = 20.0
-
-// Up to five questions fit A4 and Letter, with the heading above them and the footer below.
-fn check_layout(page: Page) {
-  proofread(page)
-  expect page.width == 4.0 * 210.0
-  if page.rows.size <= 5 { expect page.height <= 4.0 * 275.0 }
-  [title, instructions, footer] = page.labels else panic("a page has a heading and a footer")
-  expect title.top() < -margin and instructions.top() < title.bottom()
-  expect (page.rows.first().map(row => -row.top) else footer.top()) < instructions.bottom()
-  expect margin - page.height < footer.bottom()
-  for i, row in page.rows {
-    check_row_layout(row, page.width, (page.rows.get(i + 1)?.top else -footer.top()) - row.top)
-  }
-}
-
-// Nothing leaves its row, and no picture runs into another picture, a circle or any words.
-fn check_row_layout(row: Row, width: F64, height: F64) {
-  expect row.labels.all(label => -height < label.bottom() and label.top() < 0.0)
-  expect (row.lines + row.dashed_lines).all(
-    line => line.points.all(point => -height < point.y <= 0.0)
-  )
-  expect row.circles.all(circle => -height < circle.center.y - circle.radius)
-  var used = 0.0
-  for figure in row.figures {
-    bounds = figure.bounds()
-    expect used + 10.0 < bounds.left and bounds.right < width - margin
-    expect -height < bounds.bottom and bounds.top < 0.0
-    expect row.labels.all(label => label.bottom() > bounds.top or label.at.y + 15.0 < bounds.bottom)
-    expect row.circles.all(circle => circle.center.y + circle.radius < bounds.bottom)
-    used = bounds.right
-  }
-}
-
 fn check_quiz(options: Str, count: Int) {
   with_tool(() => {
-    pages = ["sheet", "key"].map(command => read_page(output_of("{command} -n {count} {options}")))
-    for page in pages { check_layout(page) }
+    pages = ["sheet", "key"].map(command => printed_page("{command} -n {count} {options}"))
     (asked, answered) = (pages[0].rows, pages[1].rows)
     expect asked.size == count and answered.size == count
     for i in 0..count {
@@ -226,7 +193,7 @@ test "they agree when every question has the grade that was asked for" with scen
   (name, title) = each(("easy", "Easy"), ("medium", "Medium"), ("hard", "Hard"))
   check_quiz("--seed 2 --grade {name}", 3)
   with_tool(() => {
-    expect read_page(output_of("sheet -s 2 -n 3 -g {name}")).rows.all(row => row.says(title))
+    expect printed_page("sheet -s 2 -n 3 -g {name}").rows.all(row => row.says(title))
     expect output_of("key -s 2 -n 3 -g {name}")
       .contains("turned sheet --seed 2 --questions 3 --grade {name}<")
   })
@@ -237,9 +204,9 @@ test "pages have the rows of the whole, five at a time, and each fits A4 and Let
   (command, footer) =
     each(("sheet", "For the key, run: turned key"), ("key", "For the questions, run: turned sheet"))
   with_tool(() => {
-    whole = read_page(output_of("{command} -s 7 -n 12")).rows
+    whole = printed_page("{command} -s 7 -n 12").rows
     for number in 1..=3 {
-      page = read_page(output_of("{command} -s 7 -n 12 --page {number}"))
+      page = printed_page("{command} -s 7 -n 12 --page {number}")
       check_page(page, whole, number)
       expect page.labels[2].words
         == "Page {number} of 3. {footer} --seed 7 --questions 12 --page {number}"
@@ -249,7 +216,6 @@ test "pages have the rows of the whole, five at a time, and each fits A4 and Let
 
 // Only their places on the paper differ from those in the whole.
 fn check_page(page: Page, whole: [Row], number: Int) {
-  check_layout(page)
   expected = whole[5 * (number - 1)..].first_items(5)
   expect page.rows.size == expected.size
   for i, row in page.rows { expect row == Row { ..expected[i], top: whole[i].top } }
@@ -258,10 +224,8 @@ fn check_page(page: Page, whole: [Row], number: Int) {
 test "the last page may have one row, however long the quiz is" with scenarios {
   (count, last) = each((21, 5), (4294967291, 858993459))
   with_tool(() => {
-    expect output_of("sheet -s 7 -n {count} --page {last} -o last.svg") == ""
-    page = read_page(read_file("last.svg") else panic("it was saved"))
+    page = saved_page("sheet -s 7 -n {count} --page {last}")
     expect page.rows.size == 1 and page.rows[0].says("{count}")
-    check_layout(page)
   })
 }
 
@@ -292,7 +256,7 @@ test "the last page is well laid out, however long its numbers are" (
   if level is some(asked) { options.add(" -g {asked.name}") }
   if is_mirrors_only { options.add(" --mirrors-only") }
   with_tool(() => {
-    for command in ["sheet", "key"] { check_layout(read_page(output_of("{command} {options}"))) }
+    for command in ["sheet", "key"] { _ = printed_page("{command} {options}") }
   })
 }
 
@@ -692,7 +656,7 @@ test "mark agrees with someone who marks by hand from the key" (
   options = options_for(seed, picks, level)
   with_tool(() => {
     marked = output_of("mark {options} --answers {as_typed(picks)}")
-    expect marked == marked_by_hand(read_page(output_of("key {options}")), as_typed(picks))
+    expect marked == marked_by_hand(printed_page("key {options}"), as_typed(picks))
     expect marked.contains("\nMarked as {options}. ")
   })
 }
@@ -710,12 +674,10 @@ fn numbers_on(page: Page) -> List<Text> { page.rows.map(row => row.labels[0].wor
 
 test "mistakes has a row for each wrong answer, and pages of five of those" with scenarios {
   with_tool(() => {
-    whole = read_page(output_of("mistakes {twenty_answers}"))
+    whole = printed_page("mistakes {twenty_answers}")
     expect numbers_on(whole) == ["4", "7", "14", "15", "19", "20"]
-    check_layout(whole)
     for number in 1..=2 {
-      expect output_of("mistakes {twenty_answers} --page {number} -o mistakes.svg") == ""
-      page = read_page(read_file("mistakes.svg") else panic("it was saved"))
+      page = saved_page("mistakes {twenty_answers} --page {number}")
       check_page(page, whole.rows, number)
       expect page.labels[2].words
         == "Page {number} of 2. For the questions, run: turned sheet --seed 7 --questions 20"
@@ -742,9 +704,8 @@ test "a mistake says so when its zigzag stands on end, and other rows keep their
 test "with no wrong answers, mistakes says so on one page" with scenarios {
   options = "--answers {each("CC", "C-", "--")} {each("", "--page 1")}"
   with_tool(() => {
-    page = read_page(output_of("mistakes -s 7 -n 2 {options}"))
+    page = printed_page("mistakes -s 7 -n 2 {options}")
     expect page.rows.is_empty() and page.labels[1].words == "You have no wrong answers."
-    check_layout(page)
   })
 }
 
@@ -779,9 +740,8 @@ test "mistakes draws just what mark calls wrong" (seed: u64, picks: Picks, level
       .lines()
       .filter(line => line.contains("wrong"))
       .map(line => "{line.cut(' ').0}")
-    page = read_page(output_of("mistakes {options}"))
+    page = printed_page("mistakes {options}")
     expect numbers_on(page) == wrong
-    check_layout(page)
   })
 }
 
@@ -798,13 +758,6 @@ test "the help says how to print by pages, mark answers and see mistakes" with s
       expect help.contains(words)
     }
   })
-}
-
-fn saved_page(arguments: Str) -> Page {
-  expect output_of("{arguments} -o page.svg") == ""
-  page = read_page(read_file("page.svg") else panic("it was saved"))
-  check_layout(page)
-  page
 }
 
 test "a page of mirrors only says so, and its footer gives its key" with scenarios {

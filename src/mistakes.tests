@@ -2,7 +2,7 @@ import random
 import ./examinee { Chain, read_chain, read_scale }
 import ./inspector { expect_a_clear_view, inspect }
 import ./key
-import ./printout { Figure, Page, Row, read_page }
+import ./printout { Figure, Page, Row }
 import ./proofreader { proofread }
 import ./sheet
 import ./space
@@ -10,9 +10,7 @@ import ./space
 fn page_of(draw: fn(fn([u8]) fails io.Error) fails io.Error) -> Page {
   var drawn = List<u8>()
   draw(bytes => drawn.extend(bytes))
-  printed = read_page(drawn.utf8() else panic("SVG is text"))
-  proofread(printed)
-  printed
+  proofread(drawn.utf8() else panic("SVG is text"))
 }
 
 // Reads a chain so that it starts with its red cubes, which have to be a whole end arm and no more.

@@ -1,6 +1,6 @@
 import ./grade { Grade }
 import ./lineup { Decoys }
-import ./printout { Label, read_page }
+import ./printout { Label }
 import ./proofreader { proofread }
 import ./quiz { Quiz }
 
@@ -8,9 +8,7 @@ fn printed_footer(span: Span, footer: Text) -> Label {
   var drawn = List<u8>()
   labels = Labels { title: "Title", instructions: "Instructions", footer }
   write(span, labels, at => Row { number: at + 1, parts: [] }, bytes => drawn.extend(bytes))
-  printed = read_page(drawn.utf8() else panic("SVG is text"))
-  proofread(printed)
-  printed.labels[2]
+  proofread(drawn.utf8() else panic("SVG is text")).labels[2]
 }
 
 // A page number of each length that the quiz has. A quiz of two digits or fewer is also drawn
