@@ -155,3 +155,8 @@ pub fn Chain.is_same_but_for_an_end_arm(self, other: Chain) -> Bool {
         .any(theirs => mine.without_first_arm().moves() == theirs.without_first_arm().moves())
     )
 }
+
+// Whether two pictures show one shape in one pose, give or take the SVG's rounding.
+pub fn stands_like(figure: Figure, other: Figure) -> Bool {
+  (read_chain(figure).turn_to(read_chain(other)) else 180.0) < 0.5
+}

@@ -1,13 +1,8 @@
 import ./examinee { Chain, read_chain, read_scale }
 import ./inspector { Inspection, inspect }
-import ./printout { Line, Page, Row, read_page }
+import ./printer { key_of }
+import ./printout { Line, Row }
 import ./space { Turn, Vector }
-
-fn key_for(seed: u64, count: quiz.Count) -> Page {
-  var drawn = List<u8>()
-  write(Quiz { seed, count, grade: none }, paging.select(count, none), bytes => drawn.extend(bytes))
-  read_page(drawn.utf8() else panic("SVG is text"))
-}
 
 fn Line.is_pale(self) -> Bool { @color.green > 128 }
 
@@ -75,11 +70,9 @@ fn inspect_stages(row: Row) -> List<Inspection> {
 
 // The cubes of each end arm, without the one at its bend.
 fn end_arms(chain: Chain) -> List<Set<Int>> {
-  steps = chain.steps
-  first = steps.find_where(step => step.dot(steps[0]) < 0.5) else panic("a chain has a bend")
-  last = steps.reversed().find_where(step => step.dot(steps[steps.size - 1]) < 0.5)
-    else panic("so it does")
-  [Set.of(List.filled_by(first, i => i)), Set.of(List.filled_by(last, i => steps.size - i))]
+  [first, last] =
+    chain.from_each_end().map(walked => walked.first_bend()) else panic("there are two ends")
+  [Set.of(List.filled_by(first, i => i)), Set.of(List.filled_by(last, i => chain.steps.size - i))]
 }
 
 fn check_row(row: Row) {
@@ -102,16 +95,19 @@ test "the stages follow the arrow and the captions, with one end arm red and no 
   seed: u64,
 ) {
   set_time_limit(120s)
-  for row in key_for(seed, 3).rows { check_row(row) }
+  for row in key_of(Quiz { seed, count: 3, grade: none }).rows { check_row(row) }
 }
 
 test "no cube is lost under the outlines, as one was in a stage of each of these keys" {
-  for row in key_for(each(6846, 7283, 13125), 3).rows { check_row(row) }
+  seed: u64 = each(6846, 7283, 13125)
+  for row in key_of(Quiz { seed, count: 3, grade: none }).rows { check_row(row) }
 }
 
 test "no cube is a hairline, as one would be in a stage of the last key" {
   (seed, count) = each((10936, 5), (6846, 3), (159, 3))
-  for row in key_for(u64(seed), u32(count)).rows { check_row(row) }
+  for row in key_of(Quiz { seed: u64(seed), count: u32(count), grade: none }).rows {
+    check_row(row)
+  }
 }
 
 test "even on the longest chain, outlines can't fill two strips that make a tenth of a face" {

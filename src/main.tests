@@ -1,6 +1,6 @@
 // These tests run the real main on a simulated machine.
 import server/scenarios { CommandResult, read_file, run_command }
-import ./examinee { read_chain }
+import ./examinee { read_chain, stands_like }
 import ./printout { Page, Row }
 import ./proofreader { proofread }
 
@@ -137,8 +137,8 @@ fn check_question(asked: Row, answered: Row) {
       degrees = check_turn(asked, answered, measured)
       stages = answered.figures
       expect answered.caption(stages[4]) == "{degrees}° is {letter}"
-      expect (read_chain(stages[0]).turn_to(reference) else 180.0) < 0.5
-      expect (read_chain(stages[4]).turn_to(choice) else 180.0) < 0.5
+      expect stands_like(stages[0], asked.figures[0])
+      expect stands_like(stages[4], asked.figures[i + 1])
     } else if reference.in_a_mirror().turn_to(choice) is not none {
       decoys.push("{letter}: mirror image")
     } else {
@@ -818,8 +818,7 @@ test "with mirrors only, all four commands are about the same question" (
     drawn = saved_page("mistakes {options} --answers {typed}").rows
     expect drawn.size == marked.count("wrong")
     for row in drawn {
-      mine = read_chain(asked[0].figures[chosen + 1])
-      expect (read_chain(row.figures[2]).turn_to(mine) else 180.0) < 0.5
+      expect stands_like(row.figures[2], asked[0].figures[chosen + 1])
     }
   })
 }

@@ -1,17 +1,9 @@
 import random
-import ./examinee { Chain, read_chain, read_scale }
+import ./examinee { Chain, read_chain, read_scale, stands_like }
 import ./inspector { expect_a_clear_view, inspect }
-import ./key
-import ./printout { Figure, Page, Row }
-import ./proofreader { proofread }
-import ./sheet
+import ./printer { key_of, mistakes_of, sheet_of }
+import ./printout { Figure, Row }
 import ./space
-
-fn page_of(draw: fn(fn([u8]) fails io.Error) fails io.Error) -> Page {
-  var drawn = List<u8>()
-  draw(bytes => drawn.extend(bytes))
-  proofread(drawn.utf8() else panic("SVG is text"))
-}
 
 // Reads a chain so that it starts with its red cubes, which have to be a whole end arm and no more.
 fn read_from_the_red_end(figure: Figure, body: printout.Hue) -> Chain {
@@ -26,10 +18,6 @@ fn read_from_the_red_end(figure: Figure, body: printout.Hue) -> Chain {
 
 fn are_alike(a: [space.Vector], b: [space.Vector]) -> Bool {
   a.size == b.size and every i, step in a { step.to(b[i]).length() < 0.01 }
-}
-
-fn stands_like(figure: Figure, other: Figure) -> Bool {
-  (read_chain(figure).turn_to(read_chain(other)) else 180.0) < 0.5
 }
 
 const another_side = "The first two are seen from another side, to keep them clear."
@@ -93,16 +81,13 @@ fn expect_a_mirror_between(row: Row, first: Figure, second: Figure) {
 
 // Tries each wrong choice of each question, and returns the rows.
 fn check_every_mistake(asked: Quiz) -> List<Row> {
-  whole = paging.select(asked.count, none)
-  on_sheet = page_of(add => sheet.write(asked, whole, add)).rows
-  in_key = page_of(add => key.write(asked, whole, add)).rows
+  (on_sheet, in_key) = (sheet_of(asked).rows, key_of(asked).rows)
   var found = List<Mistake>()
   for chosen in 0..4 {
     found.append(among(marks.of(asked, List.filled(asked.count, some(chosen)))))
   }
 
-  span = paging.select(found.size, none)
-  rows = page_of(add => write(asked, found, span, add)).rows
+  rows = mistakes_of(asked, found).rows
   expect rows.size == 3 * asked.count
   for i, mistake in found {
     expect rows[i].says("{mistake.number}")
@@ -182,8 +167,7 @@ test "a row's words stand apart, however long its number is" {
     }
   }
 
-  span = paging.select(found.size, none)
-  rows = page_of(add => write(asked, found, span, add)).rows
+  rows = mistakes_of(asked, found).rows
   expect rows.size == 15
   if first == 1_000_000_000 { expect rows.any(row => row.says(another_side)) }
 }

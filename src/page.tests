@@ -1,14 +1,12 @@
 import ./grade { Grade }
 import ./lineup { Decoys }
+import ./printer { page_of }
 import ./printout { Label }
-import ./proofreader { proofread }
 import ./quiz { Quiz }
 
 fn printed_footer(span: Span, footer: Text) -> Label {
-  var drawn = List<u8>()
   labels = Labels { title: "Title", instructions: "Instructions", footer }
-  write(span, labels, at => Row { number: at + 1, parts: [] }, bytes => drawn.extend(bytes))
-  proofread(drawn.utf8() else panic("SVG is text")).labels[2]
+  page_of(add => write(span, labels, at => Row { number: at + 1, parts: [] }, add)).labels[2]
 }
 
 // A page number of each length that the quiz has. A quiz of two digits or fewer is also drawn

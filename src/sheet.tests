@@ -1,17 +1,11 @@
 import ./examinee { read_chain, read_scale }
-import ./grade { Grade }
 import ./inspector { expect_a_clear_view }
-import ./printout { Page, Row, read_page }
-
-fn sheet_for(seed: u64, count: quiz.Count, grade: Grade? = none) -> Page {
-  var drawn = List<u8>()
-  write(Quiz { seed, count, grade }, paging.select(count, none), bytes => drawn.extend(bytes))
-  read_page(drawn.utf8() else panic("SVG is text"))
-}
+import ./printer { sheet_of }
+import ./printout { Row }
 
 test "nothing but its shape marks the answer out" (seed: u64) {
   set_time_limit(120s)
-  rows = sheet_for(seed, 3).rows
+  rows = sheet_of(Quiz { seed, count: 3, grade: none }).rows
   for row in rows {
     expect row.figures[0].patches.all(patch => patch.color.hue() == :amber)
     for choice in row.figures[1..] {
@@ -46,11 +40,12 @@ fn check_pictures(row: Row) {
 
 test "a row's pictures are true, clear and to one scale, and the first is upright" (seed: u64) {
   set_time_limit(120s)
-  for row in sheet_for(seed, 3).rows { check_pictures(row) }
+  for row in sheet_of(Quiz { seed, count: 3, grade: none }).rows { check_pictures(row) }
 }
 
 test "two mirror images of a symmetric shape don't look alike, as they would on the last sheet" {
-  check_pictures(sheet_for(each(1945, 5005, 15659, 23431), 1, :hard).rows[0])
+  seed: u64 = each(1945, 5005, 15659, 23431)
+  check_pictures(sheet_of(Quiz { seed, count: 1, grade: :hard }).rows[0])
 }
 
 // The limit is 25 degrees, less what the SVG's rounding can take off it.
@@ -63,11 +58,12 @@ fn expect_a_turn_in_depth(row: Row) {
 
 test "turning the paper doesn't solve a symmetric shape, as it would on the last two sheets" {
   (seed, number) = each((1063, 1), (6396, 3), (4477, 4), (13726, 3), (4153, 4))
-  expect_a_turn_in_depth(sheet_for(u64(seed), 5).rows[number - 1])
+  expect_a_turn_in_depth(sheet_of(Quiz { seed: u64(seed), count: 5, grade: none }).rows[number - 1])
 }
 
 test "turning the paper doesn't make one mirror image into the other, as it would on the last sheet" {
-  for row in sheet_for(each(28, 31), 5).rows { check_pictures(row) }
+  seed: u64 = each(28, 31)
+  for row in sheet_of(Quiz { seed, count: 5, grade: none }).rows { check_pictures(row) }
 }
 
 test "it's the page's width that limits the pictures, and not its height" {
