@@ -1,8 +1,10 @@
 // These tests run the real main on a simulated machine.
 import server/scenarios { CommandResult, read_file, run_command }
 import ./examinee { read_chain, stands_like }
+import ./marker { marked_by_hand }
 import ./printout { Page, Row }
 import ./proofreader { proofread }
+import ./solver { check_question }
 
 fn with_tool(scene: fn()) { scenarios.run(main, autostart: false, scene) }
 
@@ -118,46 +120,6 @@ test "a wrong command line exits with 2" with scenarios {
     ran = run_command(arguments)
     expect ran.exit_code == 2 and ran.stdout == ""
   })
-}
-
-// Works one question out from its row on the sheet, and compares that with its row in the key. A
-// choice goes by the letter that's printed under it.
-fn check_question(asked: Row, answered: Row) {
-  reference = read_chain(asked.figures[0])
-  choices = asked.figures[1..].map(figure => read_chain(figure))
-  letters = asked.figures[1..].map(figure => asked.caption(figure))
-  expect letters == ["A", "B", "C", "D"]
-  expect choices.all(choice => choice.steps.size == reference.steps.size)
-  expect choices.count(choice => reference.turn_to(choice) is not none) == 1
-  var decoys = List<Text>()
-  for i, choice in choices {
-    letter = letters[i]
-    if reference.turn_to(choice) is some(measured) {
-      expect answered.says("Answer {letter}")
-      degrees = check_turn(asked, answered, measured)
-      stages = answered.figures
-      expect answered.caption(stages[4]) == "{degrees}° is {letter}"
-      expect stands_like(stages[0], asked.figures[0])
-      expect stands_like(stages[4], asked.figures[i + 1])
-    } else if reference.in_a_mirror().turn_to(choice) is not none {
-      decoys.push("{letter}: mirror image")
-    } else {
-      expect reference.is_same_but_for_an_end_arm(choice)
-      decoys.push("{letter}: one arm moved")
-    }
-  }
-
-  expect answered.says(decoys.join(", "))
-}
-
-// Returns the size of the turn. The SVG's coordinates are rounded, so the measured one isn't exact.
-fn check_turn(asked: Row, answered: Row, measured: F64) -> Int {
-  degrees = [40, 60, 80, 100, 120, 140, 160, 180].first_where(
-    size => (F64(size) - measured).abs() < 0.5
-  ) else panic("the turn is one of the README's")
-  grade = if degrees <= 60 { "Easy" } else if degrees <= 120 { "Medium" } else { "Hard" }
-  expect asked.says(grade) and answered.says("{grade}, {degrees}°")
-  degrees
 }
 
 fn check_quiz(options: Str, count: Int) {
@@ -591,50 +553,6 @@ test "a command refuses an option that isn't its own" with scenarios {
     ("key", "sheet and key don't take --answers"),
   )
   expect_refusal("{arguments} -s 7 --answers CB-DB", message)
-}
-
-// Marks by hand from the printed key, in the ticket's words. It counts the lines for the totals,
-// and copies the options from the key's footer.
-fn marked_by_hand(printed_key: Page, typed: Str) -> Text {
-  var lines = List<Text>(), grades = List<Text>(), offers = List<Text>()
-  for i, row in printed_key.rows {
-    [number, named, decoys, turn, ..] =
-      row.labels.map(label => label.words) else panic("it's a key")
-    (letter, answer) = (typed[i..i + 1], named.trim_prefix("Answer "))
-    grades.push(turn.cut(',').0)
-    if letter == "-" {
-      lines.push("{number} blank")
-      continue
-    }
-
-    offers.push(decoys)
-    lines.push(
-      if letter == answer {
-        "{number} {letter} right ({turn.lower_ascii()})"
-      } else {
-        kind = decoys.cut_text("{letter}: ").1 else panic("the key says what each decoy is")
-        "{number} {letter} wrong ({turn.lower_ascii()}): {kind.cut(',').0}, the answer is {answer}"
-      }
-    )
-  }
-
-  text = lines.join("\n")
-  var totals = "Score: {text.count("right")} of {lines.size}, {text.count("blank")} blank\n"
-  for title in ["Easy", "Medium", "Hard"] {
-    right = text.count("right ({title.lower_ascii()}")
-    if grades.has(title) {
-      totals.add("{title}: {right} of {grades.count(other => other == title)}\n")
-    }
-  }
-
-  for (name, kind) in [("a mirror image", "mirror image"), ("a moved arm", "one arm moved")] {
-    totals.add(
-      "Fooled by {name}: {text.count(kind)} of {offers.count(offer => offer.contains(kind))}\n"
-    )
-  }
-
-  options = printed_key.labels[2].words.cut_text("turned sheet ").1 else panic("there's no footer")
-  "{text}\n{totals}Marked as {options}. Check these against the foot of your sheet.\n"
 }
 
 type Pick = Int where 0 <= it <= 4
