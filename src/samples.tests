@@ -1,4 +1,5 @@
-// Shapes for the tests to share.
+// Shapes and answers for the tests to share.
+import ./grade { Grade }
 import ./grid { Cell }
 import ./shape { Shape }
 
@@ -21,4 +22,15 @@ pub fn walk(steps: Str) -> Shape {
   }
 
   Shape { cubes }
+}
+
+// A generated answer, which is a letter or a blank.
+pub type Pick = Int where 0 <= it <= 4
+pub type Picks = List<Pick> where 1 <= it.size <= 4
+
+pub fn as_typed(picks: Picks) -> Text { picks.map(pick => "ABCD-"[pick..pick + 1]).join("") }
+
+// The options of a quiz that has a question for each answer, written as in a footer.
+pub fn options_for(seed: u64, picks: Picks, level: Grade?) -> Text {
+  "--seed {seed} --questions {picks.size}" + (level.map(asked => " --grade {asked.name}") else "")
 }
