@@ -1,10 +1,10 @@
 // These tests run the real main on a simulated machine.
-import server/scenarios { CommandResult, read_file, run_command }
+import server/scenarios { read_file, run_command }
 import ./examinee { read_chain, stands_like }
 import ./marker { marked_by_hand }
 import ./printout { Page, Row }
 import ./proofreader { proofread }
-import ./samples { Picks, as_typed, options_for }
+import ./samples { Picks, as_typed, options_for, twenty_answers }
 import ./solver { check_question }
 
 pub fn with_tool(scene: fn()) { scenarios.run(main, autostart: false, scene) }
@@ -94,13 +94,6 @@ test "a long key of one grade is saved whole" with scenarios {
   with_tool(() => { expect saved_page("key -s 1 -n 20 -g hard").rows.size == 20 })
 }
 
-test "a key needs the sheet's seed" with scenarios {
-  with_tool(() => {
-    ran = run_command(each("key", "key -g hard"))
-    expect ran.exit_code == 2 and ran.stdout == "" and ran.stderr.contains("give the --seed")
-  })
-}
-
 test "--out saves what would have been printed" with scenarios {
   with_tool(() => {
     expect output_of("sheet -s 7 -n 1 -o sheet.svg") == ""
@@ -112,14 +105,6 @@ test "a file that can't be saved is named, and the exit code is 1" with scenario
   with_tool(() => {
     ran = run_command("sheet -s 7 -o missing/sheet.svg")
     expect ran.exit_code == 1 and ran.stdout == "" and ran.stderr.contains("missing/sheet.svg")
-  })
-}
-
-test "a wrong command line exits with 2" with scenarios {
-  arguments = each("", "sheet -n 0", "sheet -n 4294967296", "sheet --seed=-1", "sheet -g tricky")
-  with_tool(() => {
-    ran = run_command(arguments)
-    expect ran.exit_code == 2 and ran.stdout == ""
   })
 }
 
@@ -231,120 +216,6 @@ test "page 1 of a sheet with a new seed names the options that make it again" wi
   })
 }
 
-// A refusal exits with 2, says why, and neither prints nor saves anything.
-fn expect_refusal(arguments: Str, message: Str, advice: Str = "") {
-  with_tool(() => {
-    for out in ["", "-o made", "-o missing/made"] {
-      expect run_command("{arguments} {out}")
-        == CommandResult { exit_code: 2, stderr: "turned: {message} (see --help)\n{advice}" }
-    }
-
-    expect read_file("made") is none
-  })
-}
-
-test "a page that isn't there is refused" with scenarios {
-  (options, message) = each(
-    ("--page 0", "--page: has to be at least 1"),
-    ("--page -1", "--page: has to be at least 1"),
-    ("--page 2", "--page is past the last page, which is 1"),
-    ("-n 21 --page 6", "--page is past the last page, which is 5"),
-    ("--page 9223372036854775807", "--page is past the last page, which is 1"),
-  )
-  expect_refusal("{each("sheet", "key")} -s 7 {options}", message)
-}
-
-test "a sheet's second page needs its seed" with scenarios {
-  expect_refusal(
-    "sheet -n 20 --page 2",
-    "a --page above 1 needs the --seed that's at the foot of page 1",
-  )
-}
-
-test "answers that can't be marked are refused" with scenarios {
-  (options, message) = each(
-    ("--answers CB-DB", "give the --seed that's at the foot of the sheet"),
-    ("-s 7", "give your --answers, such as CB-DB"),
-    ("-s 7 --answers CB-DE", "--answers takes only A to D, - for a blank, spaces and commas"),
-    ("-s 7 --answers CCBBCDCDBCCCDBBBCBDA", "--answers has 20, but --questions is 5"),
-    ("-s 7 -n 20 --answers CB-DB", "--answers has 5, but --questions is 20"),
-    ("-s 7 --answers ''", "--answers has 0, but --questions is 5"),
-  )
-  expect_refusal("{each("mark", "mistakes")} {options}", message)
-}
-
-const use_quotes = "turned: if --answers has spaces, put it in quotes\n"
-
-test "answers with spaces but no quotes are refused with a word about quotes" with scenarios {
-  (arguments, message) = each(
-    ("mark -s 7 --answers CC CBB", "it doesn't take any operands"),
-    ("mistakes -s 7 -n 20 --answers ccbac, dadbc, -c-dc, bcbbd", "unknown option -c"),
-  )
-  expect_refusal(arguments, message, use_quotes)
-}
-
-type Groups = List<Picks> where 2 <= it.size <= 4
-
-test "however answers are split, leaving out the quotes gets a refusal that says what's wrong" (
-  groups: Groups,
-  has_commas: Bool,
-) with scenarios {
-  typed = groups.map(group => as_typed(group)).join(if has_commas { ", " } else { " " })
-  count = groups.sum(group => group.size)
-  with_tool(() => {
-    for command in ["mark", "mistakes"] {
-      ran = run_command("{command} -s 7 -n {count} --answers {typed}")
-      expect ran.exit_code == 2 and ran.stdout == ""
-
-      // On any command line, a lone -- only ends the options, and the program never sees it.
-      if typed.cut(' ').1 == "--" {
-        expect ran.stderr.contains("--answers has {count - 2}, but --questions is {count}")
-      } else {
-        expect ran.stderr.ends_with(use_quotes)
-      }
-    }
-  })
-}
-
-test "any stray word or unknown option gets that advice, but only after mark or mistakes"
-    with scenarios {
-  (stray, message) = each(
-    ("CBB", "it doesn't take any operands"),
-    ("-", "it doesn't take any operands"),
-    ("-- CBB", "it doesn't take any operands"),
-    ("--mirrors-only CBB", "it doesn't take any operands"),
-    ("CBB --mirrors-only=no", "--mirrors-only doesn't take a value"),
-    ("-c-", "unknown option -c"),
-    ("--C", "unknown option --C"),
-    ("-----", "unknown option -----"),
-    ("--see 7", "unknown option --see. Did you mean --seed?"),
-    ("-seed 7", "--seed needs two dashes (or write each letter as a separate option)"),
-  )
-  (command, advice) =
-    each(("mark", use_quotes), ("mistakes", use_quotes), ("sheet", ""), ("key", ""))
-  expect_refusal("{command} {stray}", message, advice)
-}
-
-test "other faults don't get it" with scenarios {
-  (arguments, message) = each(
-    ("-c mark", "unknown option -c"),
-    ("mark -s x", "--seed has to be an integer"),
-    ("mistakes --mirrors-only=no", "--mirrors-only doesn't take a value"),
-  )
-  expect_refusal(arguments, message)
-}
-
-test "a command refuses an option that isn't its own" with scenarios {
-  (arguments, message) = each(
-    ("mark --page 1", "mark doesn't take --page"),
-    ("sheet", "sheet and key don't take --answers"),
-    ("key", "sheet and key don't take --answers"),
-  )
-  expect_refusal("{arguments} -s 7 --answers CB-DB", message)
-}
-
-const twenty_answers = "-s 7 -n 20 --answers 'ccbac, dadbc, -c-dc, bcbbd'"
-
 fn numbers_on(page: Page) -> List<Text> { page.rows.map(row => row.labels[0].words) }
 
 test "mistakes has a row for each wrong answer, and pages of five of those" with scenarios {
@@ -398,12 +269,6 @@ test "a page with no mistakes has just its title, one sentence and its footer" w
 
       """
   })
-}
-
-test "a page past the last mistake is refused, though the quiz has more" with scenarios {
-  (options, last) =
-    each(("{twenty_answers} --page 3", 2), ("-s 7 -n 6 --answers CC---- --page 2", 1))
-  expect_refusal("mistakes {options}", "--page is past the last page, which is {last}")
 }
 
 test "mistakes draws just what mark calls wrong" (seed: u64, picks: Picks, level: Grade?)
@@ -496,15 +361,6 @@ test "with mirrors only, all four commands are about the same question" (
       expect stands_like(row.figures[2], asked[0].figures[chosen + 1])
     }
   })
-}
-
-test "--mirrors-only takes no value, has no short form, and doesn't replace a seed" with scenarios {
-  (arguments, message) = each(
-    ("sheet --mirrors-only=false", "--mirrors-only doesn't take a value"),
-    ("sheet -m", "unknown option -m"),
-    ("key --mirrors-only", "give the --seed that's at the foot of the sheet"),
-  )
-  expect_refusal(arguments, message)
 }
 
 test "the longest footer gets smaller type, with or without --mirrors-only" with scenarios {

@@ -34,3 +34,6 @@ pub fn as_typed(picks: Picks) -> Text { picks.map(pick => "ABCD-"[pick..pick + 1
 pub fn options_for(seed: u64, picks: Picks, level: Grade?) -> Text {
   "--seed {seed} --questions {picks.size}" + (level.map(asked => " --grade {asked.name}") else "")
 }
+
+// Six of these answers are wrong, which makes two pages of mistakes.
+pub const twenty_answers = "-s 7 -n 20 --answers 'ccbac, dadbc, -c-dc, bcbbd'"
