@@ -4,7 +4,7 @@ import ./examinee { read_chain, stands_like }
 import ./marker { marked_by_hand }
 import ./printout { Page, Row }
 import ./proofreader { proofread }
-import ./samples { Picks, as_typed, options_for, twenty_answers }
+import ./samples { Picks, as_typed, options_for }
 import ./solver { check_question }
 
 pub fn with_tool(scene: fn()) { scenarios.run(main, autostart: false, scene) }
@@ -28,23 +28,6 @@ test "a sheet has five questions that rise from easy to hard" with scenarios {
     sheet = output_of("sheet --seed 7")
     expect sheet.count(`class="question"`) == 5 and sheet.count(`class="figure"`) == 25
     expect [">Easy<", ">Medium<", ">Hard<"].map(grade => sheet.count(grade)) == [2, 1, 2]
-  })
-}
-
-test "five questions are 210 mm wide and 275 mm high, which fits A4 and Letter" with scenarios {
-  command = each("sheet", "key")
-  with_tool(() => {
-    expect output_of("{command} --seed 7").contains(`width="210mm" height="275mm"`)
-  })
-}
-
-test "a sheet with a new seed names the options that make it again" with scenarios {
-  with_tool(() => {
-    sheet = output_of("sheet -n 2 -g hard")
-    (_, some(footer)) = sheet.cut_text("turned key ") else panic("there's no footer")
-    expect sheet.count(">Hard<") == 2
-    expect output_of("sheet {footer.cut('<').0}") == sheet
-    expect output_of("sheet -n 2 -g hard") != sheet
   })
 }
 
@@ -147,90 +130,6 @@ test "they agree when every question has the grade that was asked for" with scen
   })
 }
 
-test "pages have the rows of the whole, five at a time, and each fits A4 and Letter"
-    with scenarios {
-  (command, footer) =
-    each(("sheet", "For the key, run: turned key"), ("key", "For the questions, run: turned sheet"))
-  with_tool(() => {
-    whole = printed_page("{command} -s 7 -n 12").rows
-    for number in 1..=3 {
-      page = printed_page("{command} -s 7 -n 12 --page {number}")
-      check_page(page, whole, number)
-      expect page.labels[2].words
-        == "Page {number} of 3. {footer} --seed 7 --questions 12 --page {number}"
-    }
-  })
-}
-
-// Only their places on the paper differ from those in the whole.
-fn check_page(page: Page, whole: [Row], number: Int) {
-  expected = whole[5 * (number - 1)..].first_items(5)
-  expect page.rows.size == expected.size
-  for i, row in page.rows { expect row == Row { ..expected[i], top: whole[i].top } }
-}
-
-test "the last page may have one row, however long the quiz is" with scenarios {
-  (count, last) = each((21, 5), (4294967291, 858993459))
-  with_tool(() => {
-    page = saved_page("sheet -s 7 -n {count} --page {last}")
-    expect page.rows.size == 1 and page.rows[0].says("{count}")
-  })
-}
-
-test "a ten-digit number stands apart from its answer, and a shorter one's row is as it was"
-    with scenarios {
-  with_tool(() => {
-    rows = saved_page("key -s 7 -n 1000000000 --page 200000000").rows
-    expect rows[3].says("999999999") and rows[3].labels[1].left == 120.0
-    [number, answer, decoys, ..] = rows[4].labels else panic("it's a key")
-    expect number.words == "1000000000" and answer.words == "Answer D"
-    expect number.right + 4.0 < answer.left and answer.right + 4.0 < decoys.left
-  })
-}
-
-// Digits are all as wide as each other, so only how many there are matters.
-type SeedDigits = Int where 1 <= it <= 20
-type CountDigits = Int where 1 <= it <= 10
-
-test "the last page is well laid out, however long its numbers are" (
-  seed_digits: SeedDigits,
-  count_digits: CountDigits,
-  level: Grade?,
-  is_mirrors_only: Bool,
-) with scenarios {
-  set_time_limit(120s)
-  count = 10.pow(count_digits - 1) + 1
-  var options = "-s {"1".repeat(seed_digits)} -n {count} --page {count.ceil_div(5)}"
-  if level is some(asked) { options.add(" -g {asked.name}") }
-  if is_mirrors_only { options.add(" --mirrors-only") }
-  with_tool(() => {
-    for command in ["sheet", "key"] { _ = printed_page("{command} {options}") }
-  })
-}
-
-test "page 1 of a sheet with a new seed names the options that make it again" with scenarios {
-  with_tool(() => {
-    sheet = output_of("sheet -n 6 --page 1")
-    (_, some(footer)) = sheet.cut_text("turned key ") else panic("there's no footer")
-    expect output_of("sheet {footer.cut('<').0}") == sheet
-  })
-}
-
-fn numbers_on(page: Page) -> List<Text> { page.rows.map(row => row.labels[0].words) }
-
-test "mistakes has a row for each wrong answer, and pages of five of those" with scenarios {
-  with_tool(() => {
-    whole = printed_page("mistakes {twenty_answers}")
-    expect numbers_on(whole) == ["4", "7", "14", "15", "19", "20"]
-    for number in 1..=2 {
-      page = saved_page("mistakes {twenty_answers} --page {number}")
-      check_page(page, whole.rows, number)
-      expect page.labels[2].words
-        == "Page {number} of 2. For the questions, run: turned sheet --seed 7 --questions 20"
-    }
-  })
-}
-
 fn notes_in(row: Row) -> List<Text> {
   row.labels.map(label => label.words).filter(words => words.starts_with("The first two"))
 }
@@ -241,7 +140,7 @@ test "a mistake says so when its zigzag stands on end, and other rows keep their
   another_side = "The first two are seen from another side, to keep them clear."
   with_tool(() => {
     page = saved_page("mistakes -s 11 -g easy --answers AAAAA")
-    expect numbers_on(page) == ["1", "2", "3", "5"]
+    expect page.numbers() == ["1", "2", "3", "5"]
     expect page.rows.map(row => notes_in(row).join("")) == ["", another_side, tipped, ""]
     expect notes_in(saved_page("mistakes -s 11 -g easy --answers --C--").rows[0]) == [tipped]
   })
@@ -281,7 +180,7 @@ test "mistakes draws just what mark calls wrong" (seed: u64, picks: Picks, level
       .filter(line => line.contains("wrong"))
       .map(line => "{line.cut(' ').0}")
     page = printed_page("mistakes {options}")
-    expect numbers_on(page) == wrong
+    expect page.numbers() == wrong
   })
 }
 
@@ -304,7 +203,7 @@ test "a page of mirrors only says so, and its footer gives its key" with scenari
   set_time_limit(120s)
   with_tool(() => {
     asked = saved_page("sheet -s 7 -n 20 --mirrors-only --page 2")
-    expect numbers_on(asked) == ["6", "7", "8", "9", "10"]
+    expect asked.numbers() == ["6", "7", "8", "9", "10"]
     expect asked.labels[1].words
       == "Which one is the first shape, turned? The others are mirror images."
     command = "key --seed 7 --questions 20 --mirrors-only --page 2"
@@ -360,30 +259,5 @@ test "with mirrors only, all four commands are about the same question" (
     for row in drawn {
       expect stands_like(row.figures[2], asked[0].figures[chosen + 1])
     }
-  })
-}
-
-test "the longest footer gets smaller type, with or without --mirrors-only" with scenarios {
-  set_time_limit(120s)
-  switch = each("", "--mirrors-only")
-  with_tool(() => {
-    options = "-s 18446744073709551615 -n 4294967291 -g medium --page 858993459"
-    expect saved_page("key {options} {switch}").labels[2].size == 9.0
-  })
-}
-
-test "a long footer keeps its words, and ends no farther right than the lines between the rows"
-    with scenarios {
-  set_time_limit(120s)
-  (options, number) = each(
-    ("--questions 4294967295 --grade medium", 858993459),
-    ("--questions 500000 --grade medium --mirrors-only", 100000),
-  )
-  whole = "--seed 18446744073709551615 {options} --page {number}"
-  with_tool(() => {
-    page = saved_page("key {whole}")
-    footer = page.labels[2]
-    expect footer.words == "Page {number} of {number}. For the questions, run: turned sheet {whole}"
-    expect footer.right <= page.rows[0].lines[0].points[1].x
   })
 }

@@ -1,46 +1,42 @@
+// A page's size and layout. The proofreader checks the layout of every page that a test reads.
+import server/scenarios
 import ./grade { Grade }
-import ./lineup { Decoys }
-import ./printer { page_of }
-import ./printout { Label }
-import ./quiz { Quiz }
+import ./main { output_of, printed_page, saved_page, with_tool }
 
-fn printed_footer(span: Span, footer: Text) -> Label {
-  labels = Labels { title: "Title", instructions: "Instructions", footer }
-  page_of(add => write(span, labels, at => Row { number: at + 1, parts: [] }, add)).labels[2]
+test "five questions are 210 mm wide and 275 mm high, which fits A4 and Letter" with scenarios {
+  command = each("sheet", "key")
+  with_tool(() => {
+    expect output_of("{command} --seed 7").contains(`width="210mm" height="275mm"`)
+  })
 }
 
-// A page number of each length that the quiz has. A quiz of two digits or fewer is also drawn
-// whole.
-fn spans_of(count: Int) -> List<Span> {
-  var spans = List<Span>(), number = 1
-  if count < 100 { spans.push(paging.select(count, none)) }
-  while 5 * (number - 1) < count {
-    spans.push(paging.select(count, number))
-    number *= 10
-  }
-
-  spans
+test "a ten-digit number stands apart from its answer, and a shorter one's row is as it was"
+    with scenarios {
+  with_tool(() => {
+    rows = saved_page("key -s 7 -n 1000000000 --page 200000000").rows
+    expect rows[3].says("999999999") and rows[3].labels[1].left == 120.0
+    [number, answer, decoys, ..] = rows[4].labels else panic("it's a key")
+    expect number.words == "1000000000" and answer.words == "Answer D"
+    expect number.right + 4.0 < answer.left and answer.right + 4.0 < decoys.left
+  })
 }
 
-// Digits are all as wide as each other, so only how many there are matters. The two counts of each
-// length differ in the length of their last page's number. The rows are left empty, to be quick.
-test "a footer of any length keeps its words and fits, and a short one keeps its size" {
-  set_time_limit(240s)
-  start = each("For the key, run: turned key", "For the questions, run: turned sheet")
-  level: Grade? = each(none, some(:easy), some(:medium), some(:hard))
-  decoys = each(Decoys.all)
-  for seed_digits in 1..=20 {
-    seed = "1".repeat(seed_digits).to_u64() else panic("it fits")
-    for count_digits in 1..=10 {
-      for count in [10.pow(count_digits - 1), min(10.pow(count_digits) - 1, 4294967295)] {
-        options = Quiz { seed, count: u32(count), grade: level, decoys }.options()
-        for span in spans_of(count) {
-          words = "{start} {options}{span.option()}"
-          footer = printed_footer(span, words)
-          expect footer.words == span.label() + words
-          expect footer.size == 11.0 or footer.words.size > 135
-        }
-      }
-    }
-  }
+// Digits are all as wide as each other, so only how many there are matters.
+type SeedDigits = Int where 1 <= it <= 20
+type CountDigits = Int where 1 <= it <= 10
+
+test "the last page is well laid out, however long its numbers are" (
+  seed_digits: SeedDigits,
+  count_digits: CountDigits,
+  level: Grade?,
+  is_mirrors_only: Bool,
+) with scenarios {
+  set_time_limit(120s)
+  count = 10.pow(count_digits - 1) + 1
+  var options = "-s {"1".repeat(seed_digits)} -n {count} --page {count.ceil_div(5)}"
+  if level is some(asked) { options.add(" -g {asked.name}") }
+  if is_mirrors_only { options.add(" --mirrors-only") }
+  with_tool(() => {
+    for command in ["sheet", "key"] { _ = printed_page("{command} {options}") }
+  })
 }

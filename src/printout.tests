@@ -74,6 +74,9 @@ pub fn Figure.bounds(self) -> Bounds { bounds_of(@patches.flat_map(patch => patc
 pub fn Label.top(self) -> F64 { @at.y + 0.8 * @size }
 pub fn Label.bottom(self) -> F64 { @at.y - 0.25 * @size }
 
+// The number that each row begins with.
+pub fn Page.numbers(self) -> List<Text> { @rows.map(row => row.labels[0].words) }
+
 pub fn Row.says(self, words: Str) -> Bool { @labels.any(label => label.words == words) }
 
 // The words that are printed right under a figure.
