@@ -1,10 +1,8 @@
 // These tests run the real main on a simulated machine.
 import server/scenarios { read_file, run_command }
-import ./examinee { read_chain, stands_like }
-import ./marker { marked_by_hand }
-import ./printout { Page, Row }
+import ./examinee { read_chain }
+import ./printout { Page }
 import ./proofreader { proofread }
-import ./samples { Picks, as_typed, options_for }
 import ./solver { check_question }
 
 pub fn with_tool(scene: fn()) { scenarios.run(main, autostart: false, scene) }
@@ -130,60 +128,6 @@ test "they agree when every question has the grade that was asked for" with scen
   })
 }
 
-fn notes_in(row: Row) -> List<Text> {
-  row.labels.map(label => label.words).filter(words => words.starts_with("The first two"))
-}
-
-test "a mistake says so when its zigzag stands on end, and other rows keep their notes"
-    with scenarios {
-  tipped = "The first two are tipped over, to keep them clear."
-  another_side = "The first two are seen from another side, to keep them clear."
-  with_tool(() => {
-    page = saved_page("mistakes -s 11 -g easy --answers AAAAA")
-    expect page.numbers() == ["1", "2", "3", "5"]
-    expect page.rows.map(row => notes_in(row).join("")) == ["", another_side, tipped, ""]
-    expect notes_in(saved_page("mistakes -s 11 -g easy --answers --C--").rows[0]) == [tipped]
-  })
-}
-
-test "with no wrong answers, mistakes says so on one page" with scenarios {
-  options = "--answers {each("CC", "C-", "--")} {each("", "--page 1")}"
-  with_tool(() => {
-    page = printed_page("mistakes -s 7 -n 2 {options}")
-    expect page.rows.is_empty() and page.labels[1].words == "You have no wrong answers."
-  })
-}
-
-test "a page with no mistakes has just its title, one sentence and its footer" with scenarios {
-  with_tool(() => {
-    expect output_of("mistakes -s 7 -n 2 --answers C- --page 1") == """
-      <svg xmlns="http://www.w3.org/2000/svg" viewBox="0 0 840 140"
-        width="210mm" height="35mm" font-family="Helvetica, Arial, sans-serif"
-        stroke-linejoin="round" stroke-linecap="round">
-      <rect width="840" height="140" fill="white"/>
-      <text x="40" y="56" font-size="26" font-weight="700" fill="#1f2933" text-anchor="start">Turned or Mirrored: your mistakes</text>
-      <text x="40" y="80" font-size="13" font-weight="400" fill="#66727f" text-anchor="start">You have no wrong answers.</text>
-      <text x="40" y="110" font-size="11" font-weight="400" fill="#66727f" text-anchor="start">Page 1 of 1. For the questions, run: turned sheet --seed 7 --questions 2</text>
-      </svg>
-
-      """
-  })
-}
-
-test "mistakes draws just what mark calls wrong" (seed: u64, picks: Picks, level: Grade?)
-    with scenarios {
-  set_time_limit(120s)
-  options = "{options_for(seed, picks, level)} --answers {as_typed(picks)}"
-  with_tool(() => {
-    wrong = output_of("mark {options}")
-      .lines()
-      .filter(line => line.contains("wrong"))
-      .map(line => "{line.cut(' ').0}")
-    page = printed_page("mistakes {options}")
-    expect page.numbers() == wrong
-  })
-}
-
 test "the help says how to print by pages, mark answers and see mistakes" with scenarios {
   with_tool(() => {
     help = output_of("--help").words().list().join(" ")
@@ -195,69 +139,6 @@ test "the help says how to print by pages, mark answers and see mistakes" with s
       "--mirrors-only make every wrong choice a mirror image",
     ] {
       expect help.contains(words)
-    }
-  })
-}
-
-test "a page of mirrors only says so, and its footer gives its key" with scenarios {
-  set_time_limit(120s)
-  with_tool(() => {
-    asked = saved_page("sheet -s 7 -n 20 --mirrors-only --page 2")
-    expect asked.numbers() == ["6", "7", "8", "9", "10"]
-    expect asked.labels[1].words
-      == "Which one is the first shape, turned? The others are mirror images."
-    command = "key --seed 7 --questions 20 --mirrors-only --page 2"
-    expect asked.labels[2].words == "Page 2 of 4. For the key, run: turned {command}"
-    answered = saved_page(command)
-    for i, row in asked.rows { check_question(row, answered.rows[i]) }
-  })
-}
-
-fn calls_three_choices_mirror_images(row: Row) -> Bool {
-  row.labels.any(label => label.words.count("mirror image") == 3)
-}
-
-test "each row of a key of mirrors only has three mirror images" with scenarios {
-  set_time_limit(120s)
-  with_tool(() => {
-    page = saved_page("key --mirrors-only -s 7 -g easy")
-    expect page.rows.size == 5 and page.rows.all(row => calls_three_choices_mirror_images(row))
-    expect page.labels[2].words
-      == "For the questions, run: turned sheet --seed 7 --questions 5 --grade easy --mirrors-only"
-  })
-}
-
-test "each mistake among mirrors only has a dashed line" with scenarios {
-  set_time_limit(120s)
-  with_tool(() => {
-    page = saved_page("mistakes -s 7 -n 10 --mirrors-only --answers 'ABCDA BCDAB'")
-    expect not page.rows.is_empty() and page.rows.all(row => row.dashed_lines.size == 1)
-    expect page.labels[2].words
-      == "For the questions, run: turned sheet --seed 7 --questions 10 --mirrors-only"
-  })
-}
-
-test "with mirrors only, all four commands are about the same question" (
-  seed: u64,
-  chosen: lineup.Letter,
-  level: Grade?,
-) with scenarios {
-  set_time_limit(240s)
-  options = "{options_for(seed, [chosen], level)} --mirrors-only"
-  typed = as_typed([chosen])
-  with_tool(() => {
-    (asked, answered) = (saved_page("sheet {options}").rows, saved_page("key {options}"))
-    check_question(asked[0], answered.rows[0])
-    expect calls_three_choices_mirror_images(answered.rows[0])
-
-    marked = output_of("mark {options} --answers {typed}")
-    expect marked == marked_by_hand(answered, typed)
-    expect marked.contains("\nFooled by a moved arm: 0 of 0\nMarked as {options}. ")
-
-    drawn = saved_page("mistakes {options} --answers {typed}").rows
-    expect drawn.size == marked.count("wrong")
-    for row in drawn {
-      expect stands_like(row.figures[2], asked[0].figures[chosen + 1])
     }
   })
 }

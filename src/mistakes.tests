@@ -1,8 +1,11 @@
 import random
+import server/scenarios
 import ./examinee { Chain, read_chain, read_scale, stands_like }
 import ./inspector { expect_a_clear_view, inspect }
+import ./main { output_of, printed_page, saved_page, with_tool }
 import ./printer { key_of, mistakes_of, sheet_of }
 import ./printout { Figure, Row }
+import ./samples { Picks, as_typed, options_for }
 import ./space
 
 // Reads a chain so that it starts with its red cubes, which have to be a whole end arm and no more.
@@ -22,6 +25,10 @@ fn are_alike(a: [space.Vector], b: [space.Vector]) -> Bool {
 
 const another_side = "The first two are seen from another side, to keep them clear."
 const tipped_over = "The first two are tipped over, to keep them clear."
+
+fn notes_in(row: Row) -> List<Text> {
+  row.labels.map(label => label.words).filter(words => words.starts_with("The first two"))
+}
 
 // What a row should say of its first picture, going by that and the sheet's alone.
 fn notes_for(first: Figure, on_sheet: Figure) -> List<Text> {
@@ -49,8 +56,7 @@ fn check_row(row: Row, asked: Row, answered: Row, chosen: Letter) {
     "Answer {asked.caption(answer)}, as on the sheet",
   ]
   expect stands_like(mine, asked.figures[chosen + 1]) and stands_like(right, answer)
-  expect row.labels.map(label => label.words).filter(words => words.starts_with("The first two"))
-    == notes_for(first, asked.figures[0])
+  expect notes_in(row) == notes_for(first, asked.figures[0])
 
   // Walked from their red ends, pictures 1 and 4 are one shape, and so are 2 and 3.
   reference = read_from_the_red_end(first, :amber)
@@ -117,6 +123,16 @@ test "so do the rows of a quiz of mirrors only" {
   expect rows.all(row => row.dashed_lines.size == 1)
 }
 
+test "a mistake says so when its zigzag stands on end, and other rows keep their notes"
+    with scenarios {
+  with_tool(() => {
+    page = saved_page("mistakes -s 11 -g easy --answers AAAAA")
+    expect page.numbers() == ["1", "2", "3", "5"]
+    expect page.rows.map(row => notes_in(row).join("")) == ["", another_side, tipped_over, ""]
+    expect notes_in(saved_page("mistakes -s 11 -g easy --answers --C--").rows[0]) == [tipped_over]
+  })
+}
+
 // Few mistakes are drawn far from the sheet's view, so this searches for a question that has one.
 fn has_a_far_side(asked: Question) -> Bool {
   asked.lineup.choices.any(choice => {
@@ -170,4 +186,42 @@ test "a row's words stand apart, however long its number is" {
   rows = mistakes_of(asked, found).rows
   expect rows.size == 15
   if first == 1_000_000_000 { expect rows.any(row => row.says(another_side)) }
+}
+
+test "mistakes draws just what mark calls wrong" (seed: u64, picks: Picks, level: grade.Grade?)
+    with scenarios {
+  set_time_limit(120s)
+  options = "{options_for(seed, picks, level)} --answers {as_typed(picks)}"
+  with_tool(() => {
+    wrong = output_of("mark {options}")
+      .lines()
+      .filter(line => line.contains("wrong"))
+      .map(line => "{line.cut(' ').0}")
+    page = printed_page("mistakes {options}")
+    expect page.numbers() == wrong
+  })
+}
+
+test "with no wrong answers, mistakes says so on one page" with scenarios {
+  options = "--answers {each("CC", "C-", "--")} {each("", "--page 1")}"
+  with_tool(() => {
+    page = printed_page("mistakes -s 7 -n 2 {options}")
+    expect page.rows.is_empty() and page.labels[1].words == "You have no wrong answers."
+  })
+}
+
+test "a page with no mistakes has just its title, one sentence and its footer" with scenarios {
+  with_tool(() => {
+    expect output_of("mistakes -s 7 -n 2 --answers C- --page 1") == """
+      <svg xmlns="http://www.w3.org/2000/svg" viewBox="0 0 840 140"
+        width="210mm" height="35mm" font-family="Helvetica, Arial, sans-serif"
+        stroke-linejoin="round" stroke-linecap="round">
+      <rect width="840" height="140" fill="white"/>
+      <text x="40" y="56" font-size="26" font-weight="700" fill="#1f2933" text-anchor="start">Turned or Mirrored: your mistakes</text>
+      <text x="40" y="80" font-size="13" font-weight="400" fill="#66727f" text-anchor="start">You have no wrong answers.</text>
+      <text x="40" y="110" font-size="11" font-weight="400" fill="#66727f" text-anchor="start">Page 1 of 1. For the questions, run: turned sheet --seed 7 --questions 2</text>
+      </svg>
+
+      """
+  })
 }
