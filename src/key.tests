@@ -1,8 +1,58 @@
+import server/scenarios
 import ./examinee { Chain, read_chain, read_scale }
 import ./inspector { Inspection, inspect }
+import ./main { output_of, printed_page, with_tool }
 import ./printer { key_of }
 import ./printout { Line, Row }
+import ./solver { check_question }
 import ./space { Turn, Vector }
+
+test "a key shows five stages of each turn" with scenarios {
+  with_tool(() => {
+    drawn = output_of("key --seed 7")
+    expect drawn.count(`class="figure"`) == 25 and drawn.count(">Answer ") == 5
+    expect drawn.contains("turned sheet --seed 7 --questions 5<")
+  })
+}
+
+fn check_quiz(options: Str, count: Int) {
+  with_tool(() => {
+    pages = ["sheet", "key"].map(command => printed_page("{command} -n {count} {options}"))
+    (asked, answered) = (pages[0].rows, pages[1].rows)
+    expect asked.size == count and answered.size == count
+    for i in 0..count {
+      expect asked[i].says("{i + 1}") and answered[i].says("{i + 1}")
+      check_question(asked[i], answered[i])
+    }
+  })
+}
+
+test "someone who sees only the pictures agrees with the key" (seed: u64) with scenarios {
+  set_time_limit(120s)
+  check_quiz("--seed {seed}", 3)
+}
+
+test "they agree on a full page" with scenarios { check_quiz("--seed 28", 5) }
+
+test "they agree on a long quiz, in which some shapes equal their mirror images" with scenarios {
+  set_time_limit(120s)
+  long = Quiz { seed: 1, count: 30, grade: none }
+  expect any number in 1..=30 {
+    long.question(number).reference.shape.equals_its_mirror_image()
+  }
+
+  check_quiz("--seed 1", 30)
+}
+
+test "they agree when every question has the grade that was asked for" with scenarios {
+  (name, title) = each(("easy", "Easy"), ("medium", "Medium"), ("hard", "Hard"))
+  check_quiz("--seed 2 --grade {name}", 3)
+  with_tool(() => {
+    expect printed_page("sheet -s 2 -n 3 -g {name}").rows.all(row => row.says(title))
+    expect output_of("key -s 2 -n 3 -g {name}")
+      .contains("turned sheet --seed 2 --questions 3 --grade {name}<")
+  })
+}
 
 fn Line.is_pale(self) -> Bool { @color.green > 128 }
 

@@ -1,7 +1,17 @@
+import server/scenarios
 import ./examinee { read_chain, read_scale }
 import ./inspector { expect_a_clear_view }
+import ./main { output_of, with_tool }
 import ./printer { sheet_of }
 import ./printout { Row }
+
+test "a sheet has five questions that rise from easy to hard" with scenarios {
+  with_tool(() => {
+    sheet = output_of("sheet --seed 7")
+    expect sheet.count(`class="question"`) == 5 and sheet.count(`class="figure"`) == 25
+    expect [">Easy<", ">Medium<", ">Hard<"].map(grade => sheet.count(grade)) == [2, 1, 2]
+  })
+}
 
 test "nothing but its shape marks the answer out" (seed: u64) {
   set_time_limit(120s)
