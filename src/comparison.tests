@@ -67,7 +67,7 @@ fn every_chain() -> List<Shape> {
     .map(cubes => Shape { cubes })
 }
 
-test "the list of chains has any that's grown" (seed: u64) {
+test "every chain that can be grown is among those that the comparisons are tried on" (seed: u64) {
   var rng = random.new(seed)
   grown = chain.grow(edit rng)
   expect every_chain()

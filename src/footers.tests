@@ -74,7 +74,7 @@ fn spans_of(count: Int) -> List<Span> {
 
 // Digits are all as wide as each other, so only how many there are matters. The two counts of each
 // length differ in the length of their last page's number. The rows are left empty, to be quick.
-test "a footer of any length keeps its words and fits, and a short one keeps its size" {
+test "a footer of any length keeps its words and fits, and only a long one gets smaller type" {
   set_time_limit(240s)
   start = each("For the key, run: turned key", "For the questions, run: turned sheet")
   level: Grade? = each(none, some(:easy), some(:medium), some(:hard))

@@ -15,6 +15,7 @@ test "a key shows five stages of each turn" with scenarios {
   })
 }
 
+// Solves each question on the sheet, and compares that with the key.
 fn check_quiz(options: Str, count: Int) {
   with_tool(() => {
     pages = ["sheet", "key"].map(command => printed_page("{command} -n {count} {options}"))
@@ -32,9 +33,10 @@ test "someone who sees only the pictures agrees with the key" (seed: u64) with s
   check_quiz("--seed {seed}", 3)
 }
 
-test "they agree on a full page" with scenarios { check_quiz("--seed 28", 5) }
+test "a full page's pictures agree with its key" with scenarios { check_quiz("--seed 28", 5) }
 
-test "they agree on a long quiz, in which some shapes equal their mirror images" with scenarios {
+test "a long quiz's pictures agree with its key, even where a shape equals its mirror image"
+    with scenarios {
   set_time_limit(120s)
   long = Quiz { seed: 1, count: 30, grade: none }
   expect any number in 1..=30 {
@@ -44,7 +46,8 @@ test "they agree on a long quiz, in which some shapes equal their mirror images"
   check_quiz("--seed 1", 30)
 }
 
-test "they agree when every question has the grade that was asked for" with scenarios {
+test "with --grade, every question has that grade, and its pictures agree with the key"
+    with scenarios {
   (name, title) = each(("easy", "Easy"), ("medium", "Medium"), ("hard", "Hard"))
   check_quiz("--seed 2 --grade {name}", 3)
   with_tool(() => {
@@ -148,12 +151,14 @@ test "the stages follow the arrow and the captions, with one end arm red and no 
   for row in key_of(Quiz { seed, count: 3, grade: none }).rows { check_row(row) }
 }
 
-test "no cube is lost under the outlines, as one was in a stage of each of these keys" {
+// These seeds are ordinary samples. It's the test of the longest chain that limits the outlines.
+test "some of each cube's color shows between the outlines, in every stage" {
   seed: u64 = each(6846, 7283, 13125)
   for row in key_of(Quiz { seed, count: 3, grade: none }).rows { check_row(row) }
 }
 
-test "no cube is a hairline, as one would be in a stage of the last key" {
+// For each of these keys, the search meets a view with only a sliver of a cube, and must reject it.
+test "every stage shows at least a fifth of a face of each cube" {
   (seed, count) = each((10936, 5), (6846, 3), (159, 3))
   for row in key_of(Quiz { seed: u64(seed), count: u32(count), grade: none }).rows {
     check_row(row)
@@ -167,6 +172,6 @@ test "even on the longest chain, outlines can't fill two strips that make a tent
   expect outline_width / scale <= 0.04
 }
 
-test "it's the page's width that limits the pictures, and not its height" {
+test "the key's pictures are limited by the page's width, and not by its height" {
   expect column(0).height >= column(0).width
 }

@@ -38,7 +38,8 @@ test "mark has a line for each question, and then the totals" with scenarios {
   })
 }
 
-test "without the switch, seed 7 still has its answers and both kinds of decoy" with scenarios {
+test "right answers get full marks, and mark counts the questions that offered each kind of decoy"
+    with scenarios {
   with_tool(() => {
     expect output_of("mark -s 7 --answers CCCBB") == """
       1 C right (easy, 40°)
@@ -140,7 +141,7 @@ test "answers may begin with a blank, and a grade that the quiz lacks has no lin
   })
 }
 
-test "a blank's decoys aren't counted, and a kind that was never offered still has its line"
+test "a blank's decoys aren't counted, and a kind that was never offered has its line anyway"
     with scenarios {
   with_tool(() => {
     expect output_of("mark -s 7 -n 8 --answers A-----D-") == """
@@ -258,7 +259,8 @@ test "with mirrors only, mark calls each wrong answer a mirror image" with scena
   })
 }
 
-test "mark keeps its form with mirrors only" with scenarios {
+test "with mirrors only, a quiz that's all blank gets a line for each question and every total"
+    with scenarios {
   with_tool(() => {
     expect output_of("mark -s 7 --mirrors-only --answers -----") == """
       1 blank

@@ -103,7 +103,7 @@ fn check_every_mistake(asked: Quiz) -> List<Row> {
   rows
 }
 
-test "a row shows my choice beside the first shape, then as on the sheet, with one arm red" (
+test "a mistake shows my choice beside the first shape, then as on the sheet, with one arm red" (
   seed: u64,
   level: grade.Grade,
 ) {
@@ -111,19 +111,20 @@ test "a row shows my choice beside the first shape, then as on the sheet, with o
   _ = check_every_mistake(Quiz { seed, count: 1, grade: level })
 }
 
-test "so do the rows of a long quiz, some of which are seen from another side" {
+test "a long quiz's mistakes match its sheet and key, including those seen from another side" {
   set_time_limit(120s)
   expect check_every_mistake(Quiz { seed: 7, count: 20, grade: none })
     .any(row => row.says(another_side))
 }
 
-test "so do the rows of a quiz of mirrors only" {
+test "mistakes among mirrors only match the sheet and the key, and each has a mirror" {
   set_time_limit(120s)
   rows = check_every_mistake(Quiz { seed: 7, count: 3, grade: none, decoys: :mirrors_only })
   expect rows.all(row => row.dashed_lines.size == 1)
 }
 
-test "a mistake says so when its zigzag stands on end, and other rows keep their notes"
+// Question 3 is a zigzag that lies flat on the sheet, and stands on end in its mistake.
+test "a mistake says if it's tipped over or seen from another side, and otherwise has no note"
     with scenarios {
   with_tool(() => {
     page = saved_page("mistakes -s 11 -g easy --answers AAAAA")
@@ -141,7 +142,7 @@ fn has_a_far_side(asked: Question) -> Bool {
   })
 }
 
-test "a row that's far from the sheet's view says truly whether it's tipped over" (
+test "a mistake that's far from the sheet's view says truly whether it's tipped over" (
   from: u64,
   level: grade.Grade,
 ) {
@@ -157,7 +158,7 @@ test "a row that's far from the sheet's view says truly whether it's tipped over
 }
 
 // Each of these has a mistake with other cubes on top. In the first two, that looks just the same.
-test "a symmetric shape is tipped over only if it looks it" {
+test "a symmetric shape is called tipped over only if it looks tipped over" {
   set_time_limit(120s)
   (seed, level, is_tipped) = each(
     (10058, grade.Grade.hard, false),
@@ -171,7 +172,7 @@ test "a symmetric shape is tipped over only if it looks it" {
 }
 
 // No command line holds enough answers for the longest of these, so this draws the rows directly.
-test "a row's words stand apart, however long its number is" {
+test "a mistake's words stand apart, however long its number is" {
   set_time_limit(120s)
   asked = Quiz { seed: 7, count: 4294967295, grade: :medium }
   first = 10.pow(each(0..10))

@@ -10,7 +10,7 @@ test "five questions are 210 mm wide and 275 mm high, which fits A4 and Letter" 
   })
 }
 
-test "a ten-digit number stands apart from its answer, and a shorter one's row is as it was"
+test "a ten-digit number moves its row's heading aside, and a nine-digit one doesn't"
     with scenarios {
   with_tool(() => {
     rows = saved_page("key -s 7 -n 1000000000 --page 200000000").rows

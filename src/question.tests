@@ -108,7 +108,7 @@ test "three mirror images keep the rules on views and turns" (seed: u64, wanted:
   expect question.lineup.answer == make_from(seed, wanted).lineup.answer
 }
 
-test "so do three mirror images of a symmetric shape" {
+test "three mirror images of a symmetric shape keep the rules on turns" {
   set_time_limit(120s)
   var rng = random.new(each(0..3))
   for degrees in 40..=120 by 20 {

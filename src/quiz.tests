@@ -61,7 +61,7 @@ test "a seed's question at one grade says nothing about its question at another"
   }
 }
 
-test "nor does it say anything about its question with mirrors only" {
+test "a seed's question says nothing about its question with mirrors only" {
   set_time_limit(240s)
   level: Grade? = each(none, some(:hard))
   expect_unrelated(second_lineups(2, level), second_lineups(2, level, :mirrors_only))

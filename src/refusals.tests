@@ -117,7 +117,7 @@ test "however answers are split, leaving out the quotes gets a refusal that says
   })
 }
 
-test "any stray word or unknown option gets that advice, but only after mark or mistakes"
+test "a stray word or an unknown option gets the advice on quotes, but only after mark or mistakes"
     with scenarios {
   (stray, message) = each(
     ("CBB", "it doesn't take any operands"),
@@ -136,7 +136,8 @@ test "any stray word or unknown option gets that advice, but only after mark or 
   expect_refusal("{command} {stray}", message, advice)
 }
 
-test "other faults don't get it" with scenarios {
+test "a bad value, or an unknown option before the command, gets no advice on quotes"
+    with scenarios {
   (arguments, message) = each(
     ("-c mark", "unknown option -c"),
     ("mark -s x", "--seed has to be an integer"),

@@ -13,7 +13,7 @@ test "a sheet has five questions that rise from easy to hard" with scenarios {
   })
 }
 
-test "nothing but its shape marks the answer out" (seed: u64) {
+test "nothing on the sheet but the answer's shape marks it out" (seed: u64) {
   set_time_limit(120s)
   rows = sheet_of(Quiz { seed, count: 3, grade: none }).rows
   for row in rows {
@@ -53,7 +53,8 @@ test "a row's pictures are true, clear and to one scale, and the first is uprigh
   for row in sheet_of(Quiz { seed, count: 3, grade: none }).rows { check_pictures(row) }
 }
 
-test "two mirror images of a symmetric shape don't look alike, as they would on the last sheet" {
+// Seed 23431 fails this if the search ignores a shape's symmetry. The others are ordinary samples.
+test "two mirror images of a symmetric shape are 30 degrees apart, whichever way they're compared" {
   seed: u64 = each(1945, 5005, 15659, 23431)
   check_pictures(sheet_of(Quiz { seed, count: 1, grade: :hard }).rows[0])
 }
@@ -66,16 +67,20 @@ fn expect_a_turn_in_depth(row: Row) {
   expect tilt > 24.5
 }
 
-test "turning the paper doesn't solve a symmetric shape, as it would on the last two sheets" {
+// Seeds 13726 and 4153 fail this if the answer's turn in depth isn't checked. The others are
+// ordinary samples.
+test "turning the paper doesn't solve a question, even if its shape is symmetric" {
   (seed, number) = each((1063, 1), (6396, 3), (4477, 4), (13726, 3), (4153, 4))
   expect_a_turn_in_depth(sheet_of(Quiz { seed: u64(seed), count: 5, grade: none }).rows[number - 1])
 }
 
-test "turning the paper doesn't make one mirror image into the other, as it would on the last sheet" {
+// Seed 31 fails this if the search lets two decoys differ by a mere spin. Seed 28 is an ordinary
+// sample.
+test "turning the paper doesn't make one mirror image into the other" {
   seed: u64 = each(28, 31)
   for row in sheet_of(Quiz { seed, count: 5, grade: none }).rows { check_pictures(row) }
 }
 
-test "it's the page's width that limits the pictures, and not its height" {
+test "the sheet's pictures are limited by the page's width, and not by its height" {
   expect column(0).height >= column(0).width
 }

@@ -2,6 +2,7 @@
 # Runs the built program, $PROGRAM, in an empty folder.
 set -eu
 
+# --out saves what would have been printed.
 "$PROGRAM" sheet --seed 7 --out sheet.svg
 "$PROGRAM" sheet --seed 7 | cmp - sheet.svg
 
@@ -37,9 +38,14 @@ done
 grep -q 'viewBox="0 0 840 824633720780"' start.svg
 test "$(grep -c 'class="question"' start.svg)" -ge 5
 
-# Without --page, a sheet and a key are byte for byte what they were before there were pages.
-test "$("$PROGRAM" sheet --seed 7 --questions 20 | cksum)" = '865698805 208867'
-test "$("$PROGRAM" key --seed 7 --questions 20 | cksum)" = '3189580947 271065'
+# A seed keeps its questions, letters and pictures, so a printed sheet always matches its key, its
+# marks and its mistakes. These samples pin every byte.
+typed='ccbac, dadbc, -c-dc, bcbbd'
+test "$("$PROGRAM" sheet -s 7 -n 20 | cksum)" = '865698805 208867'
+test "$("$PROGRAM" key -s 7 -n 20 | cksum)" = '3189580947 271065'
+test "$("$PROGRAM" mark -s 7 -n 20 --answers "$typed" | cksum)" = '3483021524 857'
+test "$("$PROGRAM" mistakes -s 7 -n 20 --answers "$typed" | cksum)" = '1099549203 54891'
+test "$("$PROGRAM" mistakes -s 7 -n 20 --answers "$typed" --page 2 | cksum)" = '2494940871 9976'
 
 # The key's own answers get full marks, and each wrong one gets a row.
 "$PROGRAM" key --seed 2 --questions 200 | sed -n 's/.*>Answer \(.\)<.*/\1/p' | tr -d '\n' > right
@@ -55,23 +61,13 @@ grep -qx 'Score: 0 of 131000, 130999 blank' marks.txt
 "$PROGRAM" mistakes --seed 1 --questions 131000 --answers "$long" --page 1 > mistakes.svg
 grep -q '>131000<' mistakes.svg
 
-# Without --mirrors-only, these marks and mistakes are byte for byte what they were before that
-# switch, but for the line that names the quiz.
-typed='ccbac, dadbc, -c-dc, bcbbd'
-"$PROGRAM" mark -s 7 -n 20 --answers "$typed" > marks.txt
-test "$(sed '$d' marks.txt | cksum)" = '1761778679 778'
-check='Check these against the foot of your sheet.'
-test "$(tail -n 1 marks.txt)" = "Marked as --seed 7 --questions 20. $check"
-test "$("$PROGRAM" mistakes -s 7 -n 20 --answers "$typed" | cksum)" = '1099549203 54891'
-test "$("$PROGRAM" mistakes -s 7 -n 20 --answers "$typed" --page 2 | cksum)" = '2494940871 9976'
-
-# With it, every wrong answer is a mirror image.
+# With --mirrors-only, every wrong answer is a mirror image.
 "$PROGRAM" key -s 2 -n 20 --mirrors-only > key.svg
 test "$(grep -c 'mirror image.*mirror image.*mirror image' key.svg)" = 20
 wrong=$(sed -n 's/.*>Answer \(.\)<.*/\1/p' key.svg | tr -d '\n' | tr ABCD BCDA)
 "$PROGRAM" mark -s 2 -n 20 --mirrors-only --answers "$wrong" > marks.txt
 grep -qx 'Fooled by a mirror image: 20 of 20' marks.txt
 test "$(tail -n 2 marks.txt)" = "Fooled by a moved arm: 0 of 0
-Marked as --seed 2 --questions 20 --mirrors-only. $check"
+Marked as --seed 2 --questions 20 --mirrors-only. Check these against the foot of your sheet."
 "$PROGRAM" mistakes -s 2 -n 20 --mirrors-only --answers "$wrong" > mistakes.svg
 test "$(grep -c 'stroke-dasharray' mistakes.svg)" = 20
