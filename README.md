@@ -88,7 +88,7 @@ Without `--out`, a command prints what it makes. It exits with 2 if it refuses t
 - Each question's shape is grown by itself, so a quiz can have one shape twice.
 - On easy questions with `--mirrors-only`, the pictures' angles give a slight hint of the answer. Rule 7
   in NOTES.md says how slight.
-- Questions with `--mirrors-only` take longer to find, so a test of twenty takes about three seconds.
+- Questions with `--mirrors-only` take longer to find, so a test of twenty can take a few seconds.
 - The pages are laid out for Helvetica, Arial or Liberation Sans. In a viewer with none of those, words
   may be too wide for their places.
 
@@ -101,8 +101,8 @@ printed. `stet prove` shows that these always hold:
 - Each wrong choice is what it's recorded as: the mirror image, or the shape with one end arm moved. In a
   quiz of mirrors only, it's always the mirror image.
 - A shape that equals its own mirror image never gets that as a wrong choice.
-- A row of the sheet is made from its grade and its five pictures alone, so nothing is added that marks
-  the answer out.
+- Apart from its number, a row of the sheet is made from its grade and its five pictures alone, so
+  nothing is added that marks the answer out.
 - An answer is marked right exactly when its shape matches the first one, and the totals add up.
 - A blank's mark holds only its grade. The list of mistakes has each wrong answer once, and nothing else.
 - Page 1 gets the first five rows, page 2 the next five, and so on.
